@@ -1,4 +1,7 @@
+import ./card { Card }
 import ./grid { Cell }
+import ./kit { Kit }
+import ./tray { Tray }
 
 pub fn at(row: Int, column: Int) -> Cell { Cell { row, column } }
 
@@ -12,4 +15,12 @@ pub fn cells_in(picture: Str) -> List<Cell> {
   }
 
   cells
+}
+
+pub fn card_of(tray: Tray, spelling: Str) -> Card {
+  Card.read(tray, spelling) else panic("{spelling} doesn't fit the tray")
+}
+
+pub fn kit_of(tray: Tray, spelling: Str) -> Kit {
+  card_of(tray, spelling).kit() catch _ { panic("{spelling} isn't a kit") }
 }

@@ -1,0 +1,102 @@
+// The card that lies over a tray, and how the player has cut it so far.
+import ./grid { Cell }
+import ./kit { Kit, Piece }
+import ./shape { Shape, split }
+import ./tray { Tray }
+
+// There's one for each egg of the largest tray, so they can't run out.
+const letters = "ABCDEFGHIJKLMNOPQRSTUVWXYZ1234"
+
+pub fn letter(mark: Int) -> Text { "{Char(letters[mark])}" }
+
+// `marks` says which piece covers each egg, and leaves out the eggs that are bare. The cells that
+// share a mark are kept connected, by giving a new mark to whatever gets cut off.
+pub type Card { pub readonly tray: Tray, marks: Map<Cell, Int> }
+
+pub fn Card.new(tray: Tray) -> Card { Card { tray, marks: Map() } }
+
+pub fn Card.is_blank(self) -> Bool { @marks.is_empty() }
+
+pub fn Card.mark_at(self, egg: Cell) -> Int? { @marks.get(egg) }
+
+// The pieces, in the order of their letters.
+pub fn Card.pieces(self) -> List<Piece> {
+  Set.of(@marks.values())
+    .keys()
+    .sorted()
+    .flat_map(mark => { @shapes(mark).map(shape => Piece { mark, shape }) })
+}
+
+// Fails with the Flaw, if the pieces don't make a kit.
+pub fn Card.kit(self) -> Kit { Kit.of(@tray, @pieces()) }
+
+fn Card.shapes(self, mark: Int) -> List<Shape> {
+  split(@tray.eggs().filter(egg => @mark_at(egg) == mark))
+}
+
+// Returns the mark of the piece that's over an egg, and begins a new piece there if it's bare.
+pub fn Card.begin(edit self, egg: Cell) -> Int {
+  require @tray.has(egg)
+
+  mark = @mark_at(egg) else @unused_mark()
+  @marks[egg] = mark
+  mark
+}
+
+// Grows a piece over an egg beside it, taking that from any other piece. Elsewhere it does nothing.
+pub fn Card.grow(edit self, mark: Int, egg: Cell) {
+  if not @tray.has(egg) or not @shapes(mark).any(shape => shape.can_grow_to(egg)) { return }
+  @uncover(egg)
+  @marks[egg] = mark
+}
+
+// Uncovers an egg, or else covers it. A scrap beside it takes it, so that taps alone can make a
+// lid.
+pub fn Card.toggle(edit self, egg: Cell) {
+  require @tray.has(egg)
+
+  if @marks.has(egg) { return @uncover(egg) }
+  scrap = @pieces().first_where(piece => piece.is_scrap(@tray) and piece.shape.can_grow_to(egg))
+  @marks[egg] = scrap?.mark else @unused_mark()
+}
+
+pub fn Card.remove(edit self, mark: Int) { @marks.retain((_, other) => other != mark) }
+
+fn Card.uncover(edit self, egg: Cell) {
+  if @marks.swap_remove(egg) is some(mark) { @separate(mark) }
+}
+
+// If a piece has fallen apart, the largest part keeps its mark and the others get their own.
+fn Card.separate(edit self, mark: Int) {
+  for i, part in @shapes(mark).sorted_by(shape => -shape.area()) {
+    if i == 0 { continue }
+    fresh = @unused_mark()
+    for cell in part.cells { @marks[cell] = fresh }
+  }
+}
+
+fn Card.unused_mark(self) -> Int {
+  used = @marks.values()
+  var mark = 0
+  while used.has(mark) { mark += 1 }
+  mark
+}
+
+// Spells the card a row at a time, as in "AAAA-A.BB-ABBB". That's how it's saved and shared.
+pub fn Card.spelled(self) -> Text {
+  symbols = @tray.eggs().map(egg => @mark_at(egg).map(mark => letter(mark)) else ".")
+  symbols.chunks(@tray.columns).map(row => row.join("")).join("-")
+}
+
+pub fn Card.read(tray: Tray, spelling: Str) -> Card? {
+  rows = spelling.split('-').list()
+  if rows.size != tray.rows or rows.any(row => row.size != tray.columns) { return none }
+  var card = Card(tray)
+  for egg in tray.eggs() {
+    symbol = rows[egg.row][egg.column]
+    if symbol != '.' { card.marks[egg] = try letters.bytes.find(symbol) }
+  }
+
+  for mark in 0..letters.size { card.separate(mark) }
+  card
+}

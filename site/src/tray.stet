@@ -1,0 +1,37 @@
+// The trays that there are to cover, from the easiest to the hardest.
+import ./grid { Cell }
+
+pub const max_rows = 5
+pub const max_columns = 6
+
+pub type Rows = Int where 1 <= it <= max_rows
+pub type Columns = Int where 1 <= it <= max_columns
+
+// `min_lid` is the fewest eggs that a lid may cover, and `par` is a number of lids to aim for.
+pub table Tray | title: Str    | rows: Rows | columns: Columns | min_lid: Int | par: Int {
+  dozen        | "The dozen"   | 3          | 4                | 3            | 2
+  fifteen      | "The fifteen" | 3          | 5                | 3            | 3
+  square       | "The square"  | 4          | 4                | 4            | 2
+  score        | "The score"   | 4          | 5                | 4            | 3
+  crate        | "The crate"   | 5          | 5                | 5            | 3
+  flat         | "The flat"    | 5          | 6                | 5            | 3
+}
+
+pub fn Tray.egg_count(self) -> Int { @rows * @columns }
+
+pub fn Tray.has(self, cell: Cell) -> Bool { 0 <= cell.row < @rows and 0 <= cell.column < @columns }
+
+// The eggs, in the order that one would read them.
+pub fn Tray.eggs(self) -> List<Cell> {
+  claim result.size == @egg_count()
+  claim every cell: Cell { result.has(cell) == @has(cell) }
+
+  List.filled_by(@egg_count(), number => @egg(number))
+}
+
+// The egg that's at this position in `eggs`.
+pub fn Tray.egg(self, number: Int) -> Cell {
+  require 0 <= number < @egg_count()
+
+  Cell { row: number / @columns, column: number % @columns }
+}
