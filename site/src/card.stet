@@ -56,8 +56,8 @@ pub fn Card.toggle(edit self, egg: Cell) {
   require @tray.has(egg)
 
   if @marks.has(egg) { return @uncover(egg) }
-  scrap = @pieces().first_where(piece => piece.is_scrap(@tray) and piece.shape.can_grow_to(egg))
-  @marks[egg] = scrap?.mark else @unused_mark()
+  beside = @pieces().filter(piece => piece.is_scrap(@tray) and piece.shape.can_grow_to(egg))
+  @marks[egg] = if beside.is_empty() { @unused_mark() } else { beside[0].mark }
 }
 
 pub fn Card.remove(edit self, mark: Int) { @marks.retain((_, other) => other != mark) }

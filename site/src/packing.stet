@@ -1,0 +1,64 @@
+// What it means for a kit to cover all of its tray but one egg. The spec functions are the
+// definition, which the rest of the page is proved against.
+import ./grid { Cell, Turn }
+import ./kit { Kit }
+import ./shape { Shape }
+import ./tray { Tray }
+
+// How a lid lies. It's turned about its first cell, and that cell is put at `at`.
+pub data Pose { turn: Turn, at: Cell }
+
+// The row and column on which one of a shape's cells comes down.
+pub spec fn landing(shape: Shape, pose: Pose, cell: Cell) -> (Int, Int) {
+  down = cell.row - shape.cells[0].row
+  right = cell.column - shape.cells[0].column
+  (row, column) = (pose.at.row, pose.at.column)
+  match pose.turn {
+    :upright => (row + down, column + right)
+    :right => (row + right, column - down)
+    :half => (row - down, column - right)
+    :left => (row - right, column + down)
+    :flipped => (row + down, column - right)
+    :flipped_right => (row - right, column - down)
+    :flipped_half => (row - down, column + right)
+    :flipped_left => (row + right, column + down)
+  }
+}
+
+pub spec fn covers(shape: Shape, pose: Pose, egg: Cell) -> Bool {
+  any cell in shape.cells { landing(shape, pose, cell) == (egg.row, egg.column) }
+}
+
+pub spec fn stays_on(tray: Tray, shape: Shape, pose: Pose) -> Bool {
+  every cell in shape.cells {
+    0 <= landing(shape, pose, cell).0 < tray.rows
+      and 0 <= landing(shape, pose, cell).1 < tray.columns
+  }
+}
+
+// Every lid is on the tray, none is over the spare egg, and each other egg is under exactly one.
+pub spec fn is_packing(kit: Kit, spare: Cell, poses: [Pose]) -> Bool {
+  poses.size == kit.lids.size
+    and (every i, lid in kit.lids { stays_on(kit.tray, lid.shape, poses[i]) })
+    and (every egg: Cell {
+      (kit.tray.has(egg) and egg != spare)
+        == any i, lid in kit.lids { covers(lid.shape, poses[i], egg) }
+    })
+    and (every i, lid in kit.lids {
+      every j, other in kit.lids {
+        i == j or every egg: Cell {
+          not (covers(lid.shape, poses[i], egg) and covers(other.shape, poses[j], egg))
+        }
+      }
+    })
+}
+
+// The cells that a shape lies on.
+pub fn placed(shape: Shape, pose: Pose) -> List<Cell> {
+  claim result.size == shape.cells.size
+  claim every i, cell in shape.cells {
+    landing(shape, pose, cell) == (result[i].row, result[i].column)
+  }
+
+  shape.cells.map(cell => pose.at.plus(pose.turn.apply(cell.minus(shape.cells[0]))))
+}
