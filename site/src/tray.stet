@@ -35,3 +35,13 @@ pub fn Tray.egg(self, number: Int) -> Cell {
 
   Cell { row: number / @columns, column: number % @columns }
 }
+
+// A way to cut the card that wins at par, from which the hint is taken.
+pub table par_cut(tray: Tray) -> Str {
+  :dozen   => "AAAA-A.BB-ABBB"
+  :fifteen => "AAAAA-AB.CC-BBCCC"
+  :square  => "AAAA-A.BB-ABBB-ABBB"
+  :score   => "AAAAA-AB.CC-BBCCC-BBCCC"
+  :crate   => "AAAAA-AAAAA-AB.CC-ABCCC-ABBBB"
+  :flat    => "ABBCCC-ABBCCC-AB.CCC-ACCCCC-ACCCCC"
+}
