@@ -11,6 +11,10 @@ pub fn Cell.minus(self, other: Cell) -> Cell {
   Cell { row: @row - other.row, column: @column - other.column }
 }
 
+pub fn Cell.times(self, factor: Int) -> Cell {
+  Cell { row: @row * factor, column: @column * factor }
+}
+
 // Two cells touch if they share a side. A corner isn't enough.
 pub fn Cell.touches(self, other: Cell) -> Bool {
   claim result == ((@row - other.row).abs() + (@column - other.column).abs() == 1)

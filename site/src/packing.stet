@@ -8,6 +8,14 @@ import ./tray { Tray }
 // How a lid lies. It's turned about its first cell, and that cell is put at `at`.
 pub data Pose { turn: Turn, at: Cell }
 
+// The pose that leaves a shape where it was cut.
+pub fn Pose.as_cut(shape: Shape) -> Pose { Pose { turn: :upright, at: shape.cells[0] } }
+
+// Where the pose puts one of the shape's cells.
+pub fn Pose.move(self, shape: Shape, cell: Cell) -> Cell {
+  @at.plus(@turn.apply(cell.minus(shape.cells[0])))
+}
+
 // The row and column on which one of a shape's cells comes down.
 pub spec fn landing(shape: Shape, pose: Pose, cell: Cell) -> (Int, Int) {
   down = cell.row - shape.cells[0].row
@@ -60,5 +68,5 @@ pub fn placed(shape: Shape, pose: Pose) -> List<Cell> {
     landing(shape, pose, cell) == (result[i].row, result[i].column)
   }
 
-  shape.cells.map(cell => pose.at.plus(pose.turn.apply(cell.minus(shape.cells[0]))))
+  shape.cells.map(cell => pose.move(shape, cell))
 }

@@ -32,6 +32,17 @@ pub fn Shape.can_grow_to(self, cell: Cell) -> Bool {
   not @cells.has(cell) and @cells.any(own => cell.touches(own))
 }
 
+// The shape's own cell that's nearest to its center of gravity.
+pub fn Shape.middle(self) -> Cell {
+  total = Cell { row: @cells.sum(cell => cell.row), column: @cells.sum(cell => cell.column) }
+  nearest = @cells.min_by(cell => {
+    gap = cell.times(@area()).minus(total)
+    gap.row.pow(2) + gap.column.pow(2)
+  })
+
+  nearest else panic("a shape has a cell")
+}
+
 // Sorts cells into the shapes that they make.
 pub fn split(cells: [Cell]) -> List<Shape> {
   var shapes = List<Shape>()

@@ -1,0 +1,37 @@
+// Helpers for page tests, which read the pictures back. A picture is named by a CSS selector.
+import test_tabs { BrowserTab, css }
+import ./grid { Cell }
+import ./helpers { at }
+import ./tray { Tray }
+
+fn number(text: Str) -> Int { text.trim().to_int() else panic("{text} isn't a number") }
+
+fn attribute(tab: BrowserTab, selector: Str, name: Str) -> Text {
+  tab.attribute(css(selector), name) else panic("{selector} has no {name}")
+}
+
+// The cells that a lid's bumps are drawn on, once its transform has moved them.
+pub fn drawn_cells(tab: BrowserTab, picture: Str, letter: Str) -> List<Cell> {
+  face = "{picture} [data-letter='{letter}'] .card-face"
+  style = attribute(tab, face, "style")
+  matrix = style.split('(').list()[1].cut(')').0.split(',').list().map(part => number(part))
+  List.filled_by(tab.count(css("{face} circle")), i => {
+    bump = "{face} circle:nth-of-type({i + 1})"
+    (x, y) = (number(attribute(tab, bump, "cx")), number(attribute(tab, bump, "cy")))
+    at(
+      (matrix[1] * x + matrix[3] * y + matrix[5]) / 100,
+      (matrix[0] * x + matrix[2] * y + matrix[4]) / 100,
+    )
+  })
+}
+
+// Spells what's drawn over a tray as a card is spelled. Overlapping lids show as extra letters.
+pub fn drawn_lids(tab: BrowserTab, picture: Str, tray: Tray) -> Text {
+  var over = Map<Cell, Text>()
+  for letter in tab.texts(css("{picture} .lid text")) {
+    for cell in drawn_cells(tab, picture, letter) { over.get_or_insert(cell, "").add(letter) }
+  }
+
+  symbols = tray.eggs().map(egg => over.get(egg) else ".")
+  symbols.chunks(tray.columns).map(row => row.join("")).join("-")
+}
