@@ -13,3 +13,68 @@
   --pulp-dark: #b9a88c;
   --pulp-light: #e6dbc8;
 }
+
+body { background: light-dark(#f8f1e4, #1c1713); }
+
+.screen {
+  display: grid;
+  gap: 1rem;
+  max-width: 80rem;
+  margin-inline: auto;
+  padding: 1.25rem clamp(0.75rem, 3vw, 2rem) 2rem;
+}
+
+.screen > header { display: flex; flex-wrap: wrap; gap: 0.75rem 2rem; align-items: center; justify-content: space-between; }
+
+h1 { font-size: clamp(1.75rem, 4vw, 2.4rem); }
+
+/* The panels share their rows, so that the trays line up. */
+.panels {
+  display: grid;
+  grid-template-columns: repeat(3, minmax(0, 1fr));
+  gap: 1rem;
+  counter-reset: step;
+}
+
+.panel {
+  display: grid;
+  grid-row: span 5;
+  grid-template-rows: subgrid;
+  gap: 0.5rem;
+  align-items: start;
+  padding: 1rem 1.25rem 0.75rem;
+  border: 1px solid var(--border);
+  border-radius: 18px;
+  background: var(--card);
+}
+
+.panel h2 { font-size: 1.3rem; }
+
+.panel h2::before {
+  counter-increment: step;
+  content: counter(step) ". " / "";
+  color: var(--primary-text);
+}
+
+.panel .muted { font-size: 0.875rem; }
+.panel [role="status"] { min-height: 2lh; text-align: center; text-wrap: balance; }
+.panel > .row { --gap: 0.25rem; justify-content: center; }
+
+/* A board's cursor and its list of keys only show for someone who's using the keyboard. */
+.board { position: relative; }
+.picture { border-radius: 1.5rem; }
+.picture:not(:focus-visible) .cursor, .picture:not(:focus-visible) ~ .keys { opacity: 0; }
+
+.keys {
+  position: absolute;
+  inset: auto 0 calc(100% + 0.4rem);
+  padding: 0.6rem;
+  border-radius: var(--radius);
+  background: var(--foreground);
+  color: var(--background);
+  font-size: 0.875rem;
+  text-align: center;
+  pointer-events: none;
+}
+
+#cutting-board { touch-action: none; cursor: crosshair; }

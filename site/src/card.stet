@@ -60,8 +60,6 @@ pub fn Card.toggle(edit self, egg: Cell) {
   @marks[egg] = if beside.is_empty() { @unused_mark() } else { beside[0].mark }
 }
 
-pub fn Card.remove(edit self, mark: Int) { @marks.retain((_, other) => other != mark) }
-
 fn Card.uncover(edit self, egg: Cell) {
   if @marks.swap_remove(egg) is some(mark) { @separate(mark) }
 }

@@ -39,13 +39,12 @@ test "a letter that's spelled in two places becomes two pieces" {
   expect card_of(:dozen, "A.AA-....-....").spelled() == "B.AA-....-...."
 }
 
-type Edit = toggle(egg: u8) | stroke(from: u8, to: u8) | remove(egg: u8)
+type Edit = toggle(egg: u8) | stroke(from: u8, to: u8)
 
 fn Card.apply(edit self, change: Edit) {
   eggs = @tray.eggs()
   match change {
     :toggle(egg) => @toggle(eggs[egg % eggs.size])
-    :remove(egg) => @remove(@mark_at(eggs[egg % eggs.size]) else 0)
     :stroke(from, to) => {
       start = eggs[from % eggs.size]
       mark = @begin(start)

@@ -35,3 +35,17 @@ pub fn drawn_lids(tab: BrowserTab, picture: Str, tray: Tray) -> Text {
   symbols = tray.eggs().map(egg => over.get(egg) else ".")
   symbols.chunks(tray.columns).map(row => row.join("")).join("-")
 }
+
+pub fn point(tab: BrowserTab, picture: Str, cell: Cell) {
+  tab.point_at(css(picture), F64(cell.column * 100), F64(cell.row * 100))
+}
+
+// Presses on the first cell, moves through the rest, and lets go.
+pub fn drag_through(tab: BrowserTab, picture: Str, cells: [Cell]) {
+  point(tab, picture, cells[0])
+  tab.pointer_down()
+  for cell in cells[1..] { point(tab, picture, cell) }
+  tab.pointer_up()
+}
+
+pub fn cut(tab: BrowserTab, cells: [Cell]) { drag_through(tab, "#cutting-board", cells) }

@@ -1,0 +1,106 @@
+// Where the player cuts the lids, with a pointer or with the keys.
+import icons { Icon }
+import ./card { letter }
+import ./drawing { Carton, Egg, Lid, Picture, Ring, cell_under }
+import ./grid { Cell }
+import ./keys { arrow_step }
+import ./packing { Pose }
+import ./words { card_summary, place_name }
+import ./workshop
+
+pub view CuttingPanel() {
+  <section class="panel cutting" aria-labelledby="cutting-title">
+    <h2 id="cutting-title">"Cut the lids"</h2>
+    <p class="muted">
+      "Drag from a bare egg to start a lid, or from a lid to grow it. Tap to uncover an egg."
+    </p>
+    <div class="board"><CuttingBoard key={workshop.tray}/></div>
+    <p id="cutting-status" role="status">{card_summary(workshop.card)}</p>
+    <div class="row">
+      <button
+        class="small ghost"
+        disabled={not workshop.can_undo}
+        on.click={workshop.undo_change()}
+      >
+        <Icon name={icons.undo_2}/>"Undo"
+      </button>
+      <button
+        class="small ghost"
+        disabled={not workshop.can_redo}
+        on.click={workshop.redo_change()}
+      >
+        <Icon name={icons.redo_2}/>"Redo"
+      </button>
+      <button class="small ghost" disabled={workshop.card.is_blank()} on.click={workshop.clear()}>
+        <Icon name={icons.eraser}/>"Clear"
+      </button>
+    </div>
+  </section>
+}
+
+view CuttingBoard() {
+  var cursor = Cell { row: 0, column: 0 }
+  var pointer: Int? = none  // The one that's drawing. Any other finger is ignored.
+
+  fn press(event: PointerEvent) {
+    egg = cell_under(event, workshop.tray.columns)
+    if event.button != 0 or workshop.stroke_tip is not none or not workshop.tray.has(egg) { return }
+    @pointer = event.id
+    @cursor = egg
+    workshop.start_stroke(egg)
+  }
+
+  // An arrow moves the cursor, and with Shift it drags too.
+  fn steer(event: KeyEvent) {
+    next = @cursor.plus(arrow_step(event) else return)
+    event.prevent_default()
+    if not workshop.tray.has(next) { return }
+    if event.shift { stroke_to(next) }
+    @cursor = next
+  }
+
+  fn stroke_to(end: Cell) {
+    workshop.start_stroke(@cursor)
+    workshop.move_stroke(end)
+    workshop.finish_stroke()
+  }
+
+  tray = workshop.tray
+
+  <Picture
+    rows={tray.rows}
+    columns={tray.columns}
+    id="cutting-board"
+    role="application"
+    aria-label="Cutting board"
+    aria-describedby="cutting-keys"
+    tabindex="0"
+    on.pointerdown={press(event)}
+    on.pointermove={
+      if @pointer == event.id { workshop.move_stroke(cell_under(event, tray.columns)) }
+    }
+    on.pointerup={if @pointer == event.id { workshop.finish_stroke() }}
+    on.pointercancel={if @pointer == event.id { workshop.cancel_stroke() }}
+    on.keydown={steer(event)}
+    on.keydown.space.prevent={stroke_to(@cursor)}
+    on.keydown.escape={workshop.cancel_stroke()}
+  >
+    <Carton tray={tray}/>
+    for egg in tray.eggs() key egg { <Egg at={egg}/> }
+    for piece in workshop.card.pieces() {
+      <Lid piece={piece} pose={Pose.as_cut(piece.shape)} class.scrap={piece.is_scrap(tray)}/>
+    }
+
+    if workshop.stroke_tip is some(tip) and tray.has(tip) { <Ring at={tip}/> }
+    <Ring at={@cursor} class="cursor"/>
+  </Picture>
+  <p id="cutting-keys" class="keys">"Arrows move, Shift with an arrow drags, and Space taps."</p>
+  <p class="sr-only" aria-live="polite">
+    {cursor_summary(@cursor, workshop.card.mark_at(@cursor))}
+  </p>
+}
+
+fn cursor_summary(cursor: Cell, mark: Int?) -> Text {
+  cover = if mark is some(over) { "under {letter(over)}" } else { "bare" }
+  "{place_name(cursor)}, {cover}"
+}

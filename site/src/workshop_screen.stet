@@ -1,0 +1,36 @@
+// The screen where a set of lids is designed.
+import widgets/shortcuts { Command }
+import ./cutting_panel { CuttingPanel }
+import ./workshop
+
+type Shortcut = undo | redo
+
+const commands: List<Command<Shortcut>> = [
+  Command { id: Shortcut.undo, label: "Undo", keys: "mod+z" },
+  Command { id: Shortcut.redo, label: "Redo", keys: "mod+shift+z" },
+]
+
+pub view WorkshopScreen() {
+  var listener = shortcuts.Listener()
+
+  <main
+    class="screen"
+    on.keydown={
+      shortcut = @listener.press(event, commands) else return
+      match shortcut {
+        :undo => workshop.undo_change()
+        :redo => workshop.redo_change()
+      }
+    }
+  >
+    <header>
+      <hgroup>
+        <h1>"Always One Egg Over"</h1>
+        <p>
+          "A customer may point at any egg in the tray. Invent one set of lids that can always be repacked to cover all the others."
+        </p>
+      </hgroup>
+    </header>
+    <div class="panels"><CuttingPanel/></div>
+  </main>
+}
