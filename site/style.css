@@ -3,6 +3,7 @@
 @palette { color: #a8551c; gray: warm }
 
 :root {
+  background: light-dark(#f8f1e4, #1c1713);
   --radius: 12px;
   --font-heading: "Iowan Old Style", "Palatino Linotype", Palatino, Georgia, serif;
   --picture-height: 19rem;
@@ -14,7 +15,7 @@
   --pulp-light: #e6dbc8;
 }
 
-body { background: light-dark(#f8f1e4, #1c1713); }
+body { background: none; }
 
 .screen {
   display: grid;
@@ -32,7 +33,7 @@ h1 { font-size: clamp(1.75rem, 4vw, 2.4rem); }
 .panels {
   display: grid;
   grid-template-columns: repeat(3, minmax(0, 1fr));
-  gap: 1rem;
+  gap: 0.5rem 1rem;
   counter-reset: step;
 }
 
@@ -48,7 +49,7 @@ h1 { font-size: clamp(1.75rem, 4vw, 2.4rem); }
   background: var(--card);
 }
 
-.panel h2 { font-size: 1.3rem; }
+.panel h2 { font: 700 1.4rem var(--font-heading); }
 
 .panel h2::before {
   counter-increment: step;
@@ -78,3 +79,53 @@ h1 { font-size: clamp(1.75rem, 4vw, 2.4rem); }
 }
 
 #cutting-board { touch-action: none; cursor: crosshair; }
+#verdict-board .egg { cursor: pointer; }
+#packing-board { --slide: 0.4s; }
+
+.green { --shell: #3fae62; }
+.red { --shell: #dc4a3d; }
+.undecided { --shell: #fff6e6; }
+
+.sign { fill: none; stroke: white; stroke-width: 7; stroke-linecap: round; stroke-linejoin: round; }
+.undecided .sign { stroke: var(--pulp-dark); }
+
+.panel > .legend { --gap: 0.25rem 1rem; align-self: center; padding: 0; list-style: none; }
+
+.legend li::before {
+  content: "";
+  display: inline-block;
+  width: 0.75em;
+  height: 0.95em;
+  margin-right: 0.4em;
+  border: 1px solid var(--pulp-dark);
+  border-radius: 50% / 60% 60% 40% 40%;
+  background: var(--shell);
+  vertical-align: -0.1em;
+}
+
+/* The stamp keeps to the half of the tray that the spare egg isn't in. */
+.stamp {
+  position: absolute;
+  top: 19%;
+  left: 50%;
+  translate: -50% -50%;
+  rotate: -5deg;
+  padding: 0.15em 0.7em;
+  border: 3px solid;
+  border-radius: 8px;
+  background: #fff8f0;
+  color: #b42f23;
+  font: 700 clamp(0.9rem, 2vw, 1.5rem) var(--font-heading);
+  white-space: nowrap;
+}
+
+.stamp.low { top: 81%; }
+
+@media (max-width: 56rem) {
+  .panels { grid-template-columns: repeat(2, minmax(0, 1fr)); gap: 0.5rem; }
+  .panel { padding: 0.75rem 0.6rem 0.5rem; }
+  .panel h2 { font-size: 1.05rem; }
+  .cutting { grid-column: span 2; }
+  .panel:not(.cutting) > p.muted { height: 0; visibility: hidden; }
+  .panel [role="status"] { font-size: 0.875rem; }
+}

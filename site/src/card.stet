@@ -1,6 +1,7 @@
 // The card that lies over a tray, and how the player has cut it so far.
 import ./grid { Cell }
 import ./kit { Kit, Piece }
+import ./packing { Pose, placed }
 import ./shape { Shape, split }
 import ./tray { Tray }
 
@@ -14,6 +15,16 @@ pub fn letter(mark: Int) -> Text { "{Char(letters[mark])}" }
 pub type Card { pub readonly tray: Tray, marks: Map<Cell, Int> }
 
 pub fn Card.new(tray: Tray) -> Card { Card { tray, marks: Map() } }
+
+// The card that's cut as the kit lies in one of its packings.
+pub fn Card.packed(kit: Kit, poses: [Pose]) -> Card {
+  var card = Card(kit.tray)
+  for i, lid in kit.lids {
+    for egg in placed(lid.shape, poses[i]) { card.marks[egg] = lid.mark }
+  }
+
+  card
+}
 
 pub fn Card.is_blank(self) -> Bool { @marks.is_empty() }
 

@@ -14,7 +14,7 @@ pub view CuttingPanel() {
     <p class="muted">
       "Drag from a bare egg to start a lid, or from a lid to grow it. Tap to uncover an egg."
     </p>
-    <div class="board"><CuttingBoard key={workshop.tray}/></div>
+    <div class="board"><CuttingBoard/></div>
     <p id="cutting-status" role="status">{card_summary(workshop.card)}</p>
     <div class="row">
       <button

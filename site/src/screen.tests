@@ -1,5 +1,5 @@
 // Helpers for page tests, which read the pictures back. A picture is named by a CSS selector.
-import test_tabs { BrowserTab, css }
+import test_tabs { BrowserTab, css, open_tab, wait }
 import ./grid { Cell }
 import ./helpers { at }
 import ./tray { Tray }
@@ -49,3 +49,24 @@ pub fn drag_through(tab: BrowserTab, picture: Str, cells: [Cell]) {
 }
 
 pub fn cut(tab: BrowserTab, cells: [Cell]) { drag_through(tab, "#cutting-board", cells) }
+
+// Spells the colors of the eggs, with o for green, x for red and ? for undecided.
+pub fn drawn_verdicts(tab: BrowserTab, tray: Tray) -> Text {
+  signs = tray.eggs().map(egg => {
+    class = attribute(tab, "#verdict-board {egg_at(egg)}", "class")
+    if class.contains("green") { "o" } else if class.contains("red") { "x" } else { "?" }
+  })
+
+  signs.chunks(tray.columns).map(row => row.join("")).join("-")
+}
+
+pub fn egg_at(cell: Cell) -> Text {
+  ".egg[transform='translate({cell.column * 100} {cell.row * 100})']"
+}
+
+// Opens the page, and waits for the search to end.
+pub fn open_searched() -> BrowserTab {
+  tab = open_tab("/")
+  wait(1s)
+  tab
+}

@@ -21,7 +21,9 @@ pub fn Stroke.move_to(edit self, cell: Cell) {
   @tip = cell
 }
 
-pub fn Stroke.finish(take self) -> Card {
-  if @mark is none { @card.toggle(@tip) }
-  @card
+// The card as it's left if the pointer is let go now.
+pub fn Stroke.outcome(self) -> Card {
+  var card = @card
+  if @mark is none { card.toggle(@tip) }
+  card
 }

@@ -48,7 +48,7 @@ pub fn move_stroke(cell: Cell) {
 }
 
 pub fn finish_stroke() {
-  if @stroke is some(stroke) { replace_card(stroke.finish()) }
+  if @stroke is some(stroke) { replace_card(stroke.outcome()) }
 }
 
 pub fn cancel_stroke() { @stroke = none }

@@ -1,6 +1,9 @@
 // The screen where a set of lids is designed.
 import widgets/shortcuts { Command }
 import ./cutting_panel { CuttingPanel }
+import ./grid { Cell }
+import ./packing_panel { PackingPanel }
+import ./verdict_panel { VerdictPanel }
 import ./workshop
 
 type Shortcut = undo | redo
@@ -31,6 +34,17 @@ pub view WorkshopScreen() {
         </p>
       </hgroup>
     </header>
-    <div class="panels"><CuttingPanel/></div>
+    <Panels key={workshop.tray}/>
   </main>
+}
+
+view Panels() {
+  var chosen = Cell { row: 0, column: 0 }
+  var hovered: Cell? = none
+
+  <div class="panels">
+    <CuttingPanel/>
+    <VerdictPanel chosen={edit @chosen} hovered={edit @hovered}/>
+    <PackingPanel spare={@hovered else @chosen}/>
+  </div>
 }

@@ -1,0 +1,29 @@
+// Tries the workshop's lids on each egg in turn, and starts over whenever they change.
+import ./grid { Cell }
+import ./survey { Survey, Verdict }
+import ./workshop
+
+// This leaves the page free between two searches, and lets the eye follow them.
+const pause = 20ms
+
+var survey: Survey? = none
+
+task inspect {
+  restart on workshop.kit
+
+  kit = workshop.kit else return
+  @survey = Survey(kit)
+  for egg in kit.tray.eggs() {
+    await sleep(pause)
+    if edit @survey is some(survey) { survey.decide(egg) }
+  }
+}
+
+pub fn verdict(egg: Cell) -> Verdict {
+  if @survey is some(survey) and workshop.kit is some(kit) { return survey.verdict(kit, egg) }
+  :undecided
+}
+
+pub live green_count = workshop.tray.eggs().count(egg => verdict(egg) is :green(_))
+pub live red_count = workshop.tray.eggs().count(egg => verdict(egg) is :red)
+pub live is_won = @green_count == workshop.tray.egg_count()
