@@ -12,7 +12,8 @@ pub view CuttingPanel() {
   <section class="panel cutting" aria-labelledby="cutting-title">
     <h2 id="cutting-title">"Cut the lids"</h2>
     <p class="muted">
-      "Drag from a bare egg to start a lid, or from a lid to grow it. Tap to uncover an egg."
+      "Drag to draw a lid or grow one, and tap to uncover an egg. "
+      <strong>"Each lid covers at least {workshop.tray.min_lid}."</strong>
     </p>
     <div class="board"><CuttingBoard/></div>
     <p id="cutting-status" role="status">{card_summary(workshop.card)}</p>

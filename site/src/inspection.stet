@@ -17,6 +17,8 @@ task inspect {
     await sleep(pause)
     if edit @survey is some(survey) { survey.decide(egg) }
   }
+
+  if @is_won { workshop.save_win() }
 }
 
 pub fn verdict(egg: Cell) -> Verdict {

@@ -1,11 +1,18 @@
 // The state of the player's design.
+import storage
 import extra/undo
 import ./card { Card }
 import ./grid { Cell }
 import ./kit { Kit }
+import ./notebook { Notebook }
 import ./stroke { Stroke }
+import ./tray { Tray }
 
-var kept_card = Card.read(:dozen, "AABB-A.BB-ACCC") else Card(:dozen)
+live saved = storage.slot("one-egg-over", Notebook {}, on.outside_change: follow_other_tab())
+pub live notebook = @saved.value
+
+// This is a var of its own, so that the page still works in a browser that won't save.
+var kept_card = @notebook.draft(@notebook.tray())
 var stroke: Stroke? = none
 var history = undo.History<Card>.new()
 
@@ -20,24 +27,52 @@ fn kit_on(card: Card) -> Kit? {
   card.kit() catch _ { none }
 }
 
+fn save() {
+  draft = copy @kept_card
+  @saved.change(it => it.keep_draft(draft))
+}
+
+pub fn save_win() {
+  winner = copy @card
+  @saved.change(it => it.keep_win(winner))
+}
+
+pub fn open_tray(tray: Tray) {
+  if tray == @tray { return }
+  start_from(@notebook.draft(tray))
+  save()
+}
+
+fn follow_other_tab() {
+  draft = @notebook.draft(@tray)
+  if draft != @kept_card { start_from(draft) }
+}
+
+fn start_from(card: Card) {
+  @stroke = none
+  @history.clear()
+  @kept_card = card
+}
+
 // Makes a change as one step, which Undo takes back.
 pub fn replace_card(changed: Card) {
   @stroke = none
   if changed == @kept_card { return }
   @history.record(@kept_card)
   @kept_card = changed
+  save()
 }
 
 pub fn clear() { replace_card(Card(@tray)) }
 
 pub fn undo_change() {
   @stroke = none
-  @history.undo(edit @kept_card)
+  if @history.undo(edit @kept_card) { save() }
 }
 
 pub fn redo_change() {
   @stroke = none
-  @history.redo(edit @kept_card)
+  if @history.redo(edit @kept_card) { save() }
 }
 
 pub fn start_stroke(egg: Cell) { @stroke = Stroke(@kept_card, egg) }

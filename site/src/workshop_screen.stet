@@ -3,6 +3,7 @@ import widgets/shortcuts { Command }
 import ./cutting_panel { CuttingPanel }
 import ./grid { Cell }
 import ./packing_panel { PackingPanel }
+import ./tray_picker { TrayPicker }
 import ./verdict_panel { VerdictPanel }
 import ./workshop
 
@@ -34,6 +35,7 @@ pub view WorkshopScreen() {
         </p>
       </hgroup>
     </header>
+    <TrayPicker/>
     <Panels key={workshop.tray}/>
   </main>
 }

@@ -1,0 +1,56 @@
+import test_tabs { BrowserTab, css, open_tab, wait }
+import ./helpers { at }
+import ./screen { cut, drawn_lids, drawn_verdicts, egg_at, open_searched }
+
+with test_tabs
+
+fn record(tab: BrowserTab) -> Text { tab.texts(css("#record-dozen"))[0] }
+
+test "each tray keeps its own cut, through a switch and a reload" {
+  tab = open_searched()
+  cut(tab, [at(0, 1), at(0, 2)])
+  tab.click("The square")
+  expect drawn_verdicts(tab, :square) == "????-????-????-????" and tab.is_disabled("Undo")
+  cut(tab, [at(3, 0), at(3, 3)])
+  tab.reload()
+  expect drawn_lids(tab, "#cutting-board", :square) == "....-....-....-AAAA"
+  tab.click("The dozen")
+  expect drawn_lids(tab, "#cutting-board", :dozen) == "AAAB-A.BB-ACCC"
+}
+
+test "an egg that was chosen on a large tray isn't kept for a small one" {
+  tab = open_tab("/")
+  tab.click("The flat")
+  tab.click(css("#verdict-board {egg_at(at(4, 5))}"))
+  tab.click("The dozen")
+  wait(1s)
+  expect tab.texts(css("#packing-status")) == ["This leaves out the egg in row 1, column 1."]
+}
+
+test "a win is recorded, and a near miss isn't" {
+  tab = open_searched()
+  expect record(tab) == "12 eggs"
+  cut(tab, [at(0, 1), at(0, 3)])
+  cut(tab, [at(1, 2), at(2, 2)])
+  cut(tab, [at(1, 2), at(1, 3), at(2, 3), at(2, 1)])
+  expect drawn_lids(tab, "#cutting-board", :dozen) == "AAAA-A.BB-ABBB"
+  wait(1s)
+  tab.click("Clear")
+  tab.reload()
+  expect record(tab) == "Won with 2 lids" and tab.count(css(".trays .star")) == 1
+}
+
+test "a tab follows what another tab cuts, and can't undo past it" {
+  (first, second) = (open_tab("/"), open_tab("/"))
+  cut(second, [at(0, 0)])
+  first.click("Clear")
+  expect drawn_lids(second, "#cutting-board", :dozen) == "....-....-...."
+  expect second.is_disabled("Undo")
+}
+
+test "cutting still works when nothing can be saved" {
+  tab = open_tab("/")
+  tab.set_storage_full(true)
+  cut(tab, [at(0, 1), at(0, 2)])
+  expect drawn_lids(tab, "#cutting-board", :dozen) == "AAAB-A.BB-ACCC"
+}
