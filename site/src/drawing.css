@@ -1,6 +1,8 @@
+/* A picture fills its place, unless --cell is set, which draws everything to one scale. */
 .picture {
+  --true-width: calc(var(--cell) * var(--cells-across));
   display: block;
-  width: min(100%, var(--picture-height) * var(--aspect));
+  width: var(--true-width, min(100%, var(--picture-height) * var(--aspect)));
   margin-inline: auto;
   overflow: visible;
   user-select: none;

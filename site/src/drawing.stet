@@ -1,5 +1,6 @@
 // The trays, eggs and lids that every picture is made of. A cell's middle is at its column and row
 // times `unit`.
+import ./bounds { Bounds, laid_down }
 import ./card { letter }
 import ./grid { Cell }
 import ./kit { Piece }
@@ -36,6 +37,7 @@ pub view Picture(rows: Int, columns: Int, children: view(), ...svg) {
     class="picture"
     viewBox={view_box(rows, columns)}
     style.--aspect="{F64(span(columns)) / F64(span(rows))}"
+    style.--cells-across="{F64(span(columns)) / F64(unit)}"
     ...
   >
     children()
@@ -103,4 +105,19 @@ pub view Lid(piece: Piece, pose: Pose, ...g) {
     </g>
     <text style.transform="translate({label.column}px, {label.row}px)">{letter(piece.mark)}</text>
   </g>
+}
+
+// A picture of one lid by itself.
+pub view LoneLid(piece: Piece) {
+  pose = laid_down(piece.shape, Cell { row: 0, column: 0 })
+  bounds = Bounds.of(piece.shape, pose)
+
+  <Picture
+    rows={bounds.rows}
+    columns={bounds.columns}
+    role="img"
+    aria-label="Lid {letter(piece.mark)}, over {piece.area()} eggs"
+  >
+    <Lid piece={piece} pose={pose}/>
+  </Picture>
 }

@@ -70,3 +70,10 @@ pub fn open_searched() -> BrowserTab {
   wait(1s)
   tab
 }
+
+// Reshapes the first screen's lids into AAAA-A.BB-ABBB, which wins, and waits for the search.
+pub fn cut_winner(tab: BrowserTab) {
+  cut(tab, [at(0, 1), at(0, 3)])
+  cut(tab, [at(1, 2), at(1, 3), at(2, 3), at(2, 1)])
+  wait(1s)
+}

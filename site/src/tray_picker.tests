@@ -1,6 +1,6 @@
 import test_tabs { BrowserTab, css, open_tab, wait }
 import ./helpers { at }
-import ./screen { cut, drawn_lids, drawn_verdicts, egg_at, open_searched }
+import ./screen { cut, cut_winner, drawn_lids, drawn_verdicts, egg_at, open_searched }
 
 with test_tabs
 
@@ -30,11 +30,8 @@ test "an egg that was chosen on a large tray isn't kept for a small one" {
 test "a win is recorded, and a near miss isn't" {
   tab = open_searched()
   expect record(tab) == "12 eggs"
-  cut(tab, [at(0, 1), at(0, 3)])
-  cut(tab, [at(1, 2), at(2, 2)])
-  cut(tab, [at(1, 2), at(1, 3), at(2, 3), at(2, 1)])
+  cut_winner(tab)
   expect drawn_lids(tab, "#cutting-board", :dozen) == "AAAA-A.BB-ABBB"
-  wait(1s)
   tab.click("Clear")
   tab.reload()
   expect record(tab) == "Won with 2 lids" and tab.count(css(".trays .star")) == 1

@@ -3,6 +3,7 @@ import widgets/shortcuts { Command }
 import ./cutting_panel { CuttingPanel }
 import ./grid { Cell }
 import ./packing_panel { PackingPanel }
+import ./result_bar { ResultBar }
 import ./tray_picker { TrayPicker }
 import ./verdict_panel { VerdictPanel }
 import ./workshop
@@ -37,6 +38,7 @@ pub view WorkshopScreen() {
     </header>
     <TrayPicker/>
     <Panels key={workshop.tray}/>
+    <ResultBar key={workshop.tray}/>
   </main>
 }
 
