@@ -129,3 +129,13 @@ h1 { font-size: clamp(1.75rem, 4vw, 2.4rem); }
   .panel:not(.cutting) > p.muted { height: 0; visibility: hidden; }
   .panel [role="status"] { font-size: 0.875rem; }
 }
+
+.print-controls { --gap: 1.5rem; justify-content: center; margin-bottom: 1rem; }
+
+@page { margin: 14mm; }
+
+@media print {
+  :root { background: white; }
+  .screen { display: block; padding: 0; }
+  .screen:has(.sheet) > header, .print-controls, [role="tablist"] { display: none; }
+}

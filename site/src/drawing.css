@@ -3,6 +3,8 @@
   --true-width: calc(var(--cell) * var(--cells-across));
   display: block;
   width: var(--true-width, min(100%, var(--picture-height) * var(--aspect)));
+  max-width: none;
+  flex: none;
   margin-inline: auto;
   overflow: visible;
   user-select: none;

@@ -4,6 +4,7 @@ import ./card { Card }
 import ./drawing { LoneLid }
 import ./inspection
 import ./kit { Piece }
+import ./puzzle_screen { puzzle_link }
 import ./tray { Tray, par_cut }
 import ./words { lid_total }
 import ./workshop
@@ -41,6 +42,11 @@ pub view ResultBar() {
       <button class="ghost" on.click={@hints = (@hints + 1) % (tray.par + 1)}>
         <Icon name={icons.lightbulb}/>{hint_label(@hints, tray.par)}
       </button>
+      if inspection.is_won {
+        <a class="button primary" href={puzzle_link(workshop.card)}>
+          <Icon name={icons.calendar_days}/>"Open your puzzle"
+        </a>
+      }
     </div>
   </section>
 }

@@ -1,0 +1,77 @@
+// The screen for a finished set. Its address holds the lids, so a link to it can be shared.
+import browser
+import icons { Icon }
+import locale
+import time { Date }
+import widgets/toasts
+import ./card { Card }
+import ./puzzle { Puzzle }
+import ./puzzle_sheet { PuzzleSheet }
+import ./tray { Tray }
+import ./words { lid_total }
+
+pub fn puzzle_link(card: Card) -> Href { "/?lids={card.spelled()}&tray={card.tray.name}" }
+
+// Anyone can write an address, so its lids are searched again before they're called a puzzle.
+fn read_puzzle(tray: Str, lids: Str) -> Puzzle? {
+  card = try Card.read(try Tray.from_name(tray), lids)
+  Puzzle.of(card.kit() catch _ { return none })
+}
+
+fn today() -> Date {
+  locale.local_date(Clock.now()) else panic("the clock is out of range")
+}
+
+pub view PuzzleScreen(tray: Str, lids: Str) {
+  live puzzle = read_puzzle(tray, lids)
+
+  <main class="screen">
+    <header>
+      <hgroup>
+        <h1>"Always One Egg Over"</h1>
+        if @puzzle is some(puzzle) {
+          kit = puzzle.kit
+          <p>
+            "A puzzle of {lid_total(kit.lids.size)}, with a different egg on each of {kit.tray.egg_count()} days."
+          </p>
+        }
+      </hgroup>
+      <div class="row">
+        <a class="button ghost" href="/"><Icon name={icons.scissors}/>"Cut your own lids"</a>
+        if @puzzle is not none {
+          <button on.click={copy_link()}><Icon name={icons.link}/>"Copy link"</button>
+        }
+      </div>
+    </header>
+    if @puzzle is some(puzzle) {
+      <Printing puzzle={puzzle}/>
+    } else {
+      <p class="alert warning" role="alert">
+        "This link doesn't hold a set of lids that can leave out every egg. It may have been cut short."
+      </p>
+    }
+
+    <toasts.ToastList/>
+  </main>
+}
+
+view Printing(puzzle: Puzzle) {
+  var first_day = today()
+  var has_answers = false
+
+  <div class="row print-controls">
+    <label><input type="checkbox" checked={edit @has_answers}/>"Add a page of answers"</label>
+    <button class="primary" on.click={Window.print()}><Icon name={icons.printer}/>"Print"</button>
+  </div>
+  <PuzzleSheet puzzle={puzzle} first_day={@first_day} has_answers={@has_answers}/>
+}
+
+action copy_link() {
+  skip if running
+
+  if await Clipboard.write(window.location.href) {
+    toasts.show("Link copied", kind: :success)
+  } else {
+    toasts.show("This browser wouldn't copy it. Use the address bar instead.", kind: :error)
+  }
+}
