@@ -23,3 +23,19 @@ pub fn laid_down(shape: Shape, corner: Cell) -> Pose {
   at_corner = Bounds.of(shape, Pose { turn, at: corner })
   Pose { turn, at: corner.plus(corner.minus(at_corner.corner)) }
 }
+
+// The cell just beyond the bottom right corner.
+fn Bounds.end(self) -> Cell { @corner.plus(Cell { row: @rows, column: @columns }) }
+
+// The smallest bounds that hold both.
+pub fn Bounds.joined(self, other: Bounds) -> Bounds {
+  corner = Cell { row: min(@corner.row, other.corner.row), column: min(@corner.column, other.corner.column) }
+  rows = max(@end().row, other.end().row) - corner.row
+  Bounds { corner, rows, columns: max(@end().column, other.end().column) - corner.column }
+}
+
+// The shortest step that takes these bounds inside larger ones.
+pub fn Bounds.step_into(self, outer: Bounds) -> Cell {
+  (least, most) = (outer.corner.minus(@corner), outer.end().minus(@end()))
+  Cell { row: max(least.row, min(most.row, 0)), column: max(least.column, min(most.column, 0)) }
+}

@@ -65,3 +65,9 @@ pub fn Turn.apply(self, step: Cell) -> Cell {
     else => Cell { row: -column, column: row }
   }
 }
+
+// The one turn that does the same as this and then `next`.
+pub fn Turn.then(self, next: Turn) -> Turn {
+  quarters = next.quarters + if next.is_flipped { 4 - @quarters } else { @quarters }
+  Turn.all[quarters % 4 + if @is_flipped != next.is_flipped { 4 } else { 0 }]
+}

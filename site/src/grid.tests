@@ -15,3 +15,11 @@ test "the turns take a knight's move to all eight of its kind" {
   expect Turn.all.map(turn => turn.apply(at(-2, 1)))
     == [at(-2, 1), at(1, 2), at(2, -1), at(-1, -2), at(-2, -1), at(-1, 2), at(2, 1), at(1, -2)]
 }
+
+test "two turns come to one" {
+  for first in Turn.all {
+    for next in Turn.all {
+      expect first.then(next).apply(at(-2, 1)) == next.apply(first.apply(at(-2, 1)))
+    }
+  }
+}

@@ -70,3 +70,37 @@ pub fn placed(shape: Shape, pose: Pose) -> List<Cell> {
 
   shape.cells.map(cell => pose.move(shape, cell))
 }
+
+// Checks a packing that someone has made by hand.
+pub fn is_packed(kit: Kit, spare: Cell, poses: [Pose]) -> Bool {
+  require poses.size == kit.lids.size
+  claim result == is_packing(kit, spare, poses)
+
+  var covered = Set<Cell>()
+  for done, lid in kit.lids {
+    invariant every i in 0..done { stays_on(kit.tray, kit.lids[i].shape, poses[i]) }
+    invariant every egg: Cell {
+      covered.has(egg) == any i in 0..done { covers(kit.lids[i].shape, poses[i], egg) }
+    }
+
+    invariant every egg in covered { kit.tray.has(egg) and egg != spare }
+    invariant every i in 0..done {
+      every j in 0..i {
+        every egg: Cell {
+          not (covers(kit.lids[i].shape, poses[i], egg)
+            and covers(kit.lids[j].shape, poses[j], egg))
+        }
+      }
+    }
+
+    cells = placed(lid.shape, poses[done])
+    prove every egg: Cell { cells.has(egg) == covers(lid.shape, poses[done], egg) }
+    if cells.any(cell => not kit.tray.has(cell) or cell == spare or covered.has(cell)) {
+      return false
+    }
+
+    for cell in cells { covered.add(cell) }
+  }
+
+  kit.tray.eggs().all(egg => egg == spare or covered.has(egg))
+}
