@@ -64,6 +64,7 @@ h1 { font-size: clamp(1.75rem, 4vw, 2.4rem); }
 /* A board's cursor and its list of keys only show for someone who's using the keyboard. */
 .board { position: relative; }
 .picture { border-radius: 1.5rem; }
+.picture:not(:focus-visible) { outline: none; }
 .picture:not(:focus-visible) .cursor, .picture:not(:focus-visible) ~ .keys { opacity: 0; }
 
 .keys {
@@ -132,10 +133,14 @@ h1 { font-size: clamp(1.75rem, 4vw, 2.4rem); }
 
 .print-controls { --gap: 1.5rem; justify-content: center; margin-bottom: 1rem; }
 
+@media screen {
+  .showing-screen .on-paper, .showing-paper .on-screen { display: none; }
+}
+
 @page { margin: 14mm; }
 
 @media print {
   :root { background: white; }
   .screen { display: block; padding: 0; }
-  .screen:has(.sheet) > header, .print-controls, [role="tablist"] { display: none; }
+  .screen:has(.sheet) > header, .on-screen, .print-controls, [role="tablist"] { display: none; }
 }

@@ -18,12 +18,12 @@ pub type Attempt {
 pub fn Attempt.new(kit: Kit, is_wide: Bool) -> Attempt {
   tray = kit.tray
   start = if is_wide {
-    Cell { row: -1, column: tray.columns + 1 }
+    Cell { row: 0, column: tray.columns + 1 }
   } else {
     Cell { row: tray.rows + 1, column: -2 }
   }
 
-  poses = shelve(kit, start, width: tray.columns + 4)
+  poses = shelve(kit, start, tray.columns + if is_wide { 6 } else { 4 })
   var table = Bounds {
     corner: Cell { row: -1, column: -2 },
     rows: tray.rows + 2,
@@ -35,7 +35,7 @@ pub fn Attempt.new(kit: Kit, is_wide: Bool) -> Attempt {
 }
 
 // Lays the lids out like words on a page.
-fn shelve(kit: Kit, start: Cell, width: Int = 10) -> List<Pose> {
+fn shelve(kit: Kit, start: Cell, width: Int) -> List<Pose> {
   var poses = List<Pose>(), corner = start, next_shelf = start.row
   for lid in kit.lids {
     size = Bounds.of(lid.shape, laid_down(lid.shape, corner))

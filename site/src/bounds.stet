@@ -29,7 +29,11 @@ fn Bounds.end(self) -> Cell { @corner.plus(Cell { row: @rows, column: @columns }
 
 // The smallest bounds that hold both.
 pub fn Bounds.joined(self, other: Bounds) -> Bounds {
-  corner = Cell { row: min(@corner.row, other.corner.row), column: min(@corner.column, other.corner.column) }
+  corner = Cell {
+    row: min(@corner.row, other.corner.row),
+    column: min(@corner.column, other.corner.column),
+  }
+
   rows = max(@end().row, other.end().row) - corner.row
   Bounds { corner, rows, columns: max(@end().column, other.end().column) - corner.column }
 }

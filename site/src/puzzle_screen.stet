@@ -3,8 +3,10 @@ import browser
 import icons { Icon }
 import locale
 import time { Date }
+import widgets/tabs
 import widgets/toasts
 import ./card { Card }
+import ./play { Play }
 import ./puzzle { Puzzle }
 import ./puzzle_sheet { PuzzleSheet }
 import ./tray { Tray }
@@ -44,7 +46,7 @@ pub view PuzzleScreen(tray: Str, lids: Str) {
       </div>
     </header>
     if @puzzle is some(puzzle) {
-      <Printing puzzle={puzzle}/>
+      <Media puzzle={puzzle}/>
     } else {
       <p class="alert warning" role="alert">
         "This link doesn't hold a set of lids that can leave out every egg. It may have been cut short."
@@ -55,15 +57,47 @@ pub view PuzzleScreen(tray: Str, lids: Str) {
   </main>
 }
 
-view Printing(puzzle: Puzzle) {
-  var first_day = today()
+table Medium | label: Str {
+  screen     | "On screen"
+  paper      | "On paper"
+}
+
+// Both stay drawn, so that the lids keep their places and the browser's own Print gets the sheet.
+view Media(puzzle: Puzzle) {
+  var medium = Medium.screen
+  var day = today()
+
+  // A tab may be left open overnight.
+  task follow_the_date {
+    loop {
+      await sleep(1m)
+      @day = today()
+    }
+  }
+
+  <tabs.Tabs
+    id="media"
+    aria-label="Ways to play"
+    items={Medium.all}
+    selected={@medium}
+    on.select={@medium = value}
+  >
+    view label(medium) { {medium.label} }
+  </tabs.Tabs>
+  <tabs.Panel id="media" class="showing-{@medium.name}">
+    <div class="on-screen"><Play puzzle={puzzle} today={@day}/></div>
+    <div class="on-paper"><Printing puzzle={puzzle} first_day={@day}/></div>
+  </tabs.Panel>
+}
+
+view Printing(puzzle: Puzzle, first_day: Date) {
   var has_answers = false
 
   <div class="row print-controls">
     <label><input type="checkbox" checked={edit @has_answers}/>"Add a page of answers"</label>
     <button class="primary" on.click={Window.print()}><Icon name={icons.printer}/>"Print"</button>
   </div>
-  <PuzzleSheet puzzle={puzzle} first_day={@first_day} has_answers={@has_answers}/>
+  <PuzzleSheet puzzle={puzzle} first_day={first_day} has_answers={@has_answers}/>
 }
 
 action copy_link() {

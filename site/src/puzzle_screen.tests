@@ -1,4 +1,4 @@
-import test_tabs { BrowserTab, css, open_blank_tab, open_tab, role }
+import test_tabs { BrowserTab, css, open_blank_tab, open_tab, role, wait }
 import ./helpers { at }
 import ./screen { cut_winner, drawn_cells, drawn_lids, egg_at, open_searched }
 import ./tray { Tray }
@@ -41,22 +41,30 @@ test "a link is refused if its lids miss an egg, are too small or can't be read"
 // The tests' clock starts on 2027-03-01, which is day 20,878, and 20,878 * 7 leaves 10 over 12.
 test "the sheet has a different day on each egg, starting today" {
   tab = open_tab(link)
+  tab.click("On paper")
   expect calendar(tab, ".day").join(" ") == "3 10 5 12 7 2 9 4 11 6 1 8"
   expect calendar(tab, ".date")[..3] == ["Mar 3", "Mar 10", "Mar 5"]
 }
 
-test "today is the reader's own" {
+test "today is the reader's own, and moves on at midnight" {
   tab = open_blank_tab()
   tab.set_time_zone("Pacific/Honolulu")
   tab.visit(link)
+  tab.click("On paper")
   expect calendar(tab, ".date")[3] == "Feb 28" and calendar(tab, ".day")[3] == "1"
+
+  // It's just after 11 at night there.
+  wait(1h)
+  expect calendar(tab, ".date")[10] == "Mar 1" and calendar(tab, ".day")[10] == "1"
 }
 
 test "on paper there's only the sheet, with the lids at the tray's scale" {
   tab = open_tab(link)
   tab.resize(390, 800)
   tab.set_printing(true)
-  expect not tab.is_visible("Print") and not tab.is_visible("Copy link")
+  expect not tab.is_visible("Flip")
+    and not tab.is_visible("Print")
+    and not tab.is_visible("Copy link")
   expect Set.of(drawn_cells(tab, ".cutouts", "A"))
     == Set.of([at(0, 0), at(0, 1), at(0, 2), at(0, 3), at(1, 0), at(2, 0)])
 
@@ -67,6 +75,7 @@ test "on paper there's only the sheet, with the lids at the tray's scale" {
 
 test "each answer leaves out its own day's egg" {
   tab = open_tab(link)
+  tab.click("On paper")
   expect tab.count(css("figure")) == 0
   tab.click("Add a page of answers")
   expect tab.count(css("figure")) == 12

@@ -1,0 +1,67 @@
+// A day's puzzle, played on the screen.
+import icons { Icon }
+import locale
+import time { Date }
+import ./attempt { Attempt, Progress }
+import ./play_table { PlayTable }
+import ./puzzle { Puzzle, egg_on }
+import ./words { egg_total }
+
+// The lids stay where they are from one day to the next, as real ones would.
+pub view Play(puzzle: Puzzle, today: Date) {
+  var days_ahead = 0
+  var attempt = fresh_attempt(puzzle)
+  live day = today.plus_days(@days_ahead) else today
+  live spare = egg_on(puzzle.kit.tray, @day.day_number())
+  live progress = @attempt.progress(@spare)
+
+  <div class="play">
+    <div class="row days">
+      <button class="ghost icon" aria-label="Day before" on.click={@days_ahead -= 1}>
+        <Icon name={icons.chevron_left}/>
+      </button>
+      <h2>
+        {
+          if @day == today {
+            "Today's egg"
+          } else {
+            "The egg for {locale.date(@day, :month_and_day)}"
+          }
+        }
+      </h2>
+      <button class="ghost icon" aria-label="Day after" on.click={@days_ahead += 1}>
+        <Icon name={icons.chevron_right}/>
+      </button>
+    </div>
+    <p id="play-status" role="status">{describe(@progress, puzzle.kit.tray.egg_count() - 1)}</p>
+    <PlayTable attempt={edit @attempt} spare={@spare} is_packed={@progress == :packed}/>
+    <div class="row">
+      <button on.click={@attempt.turn(:right, @attempt.middle())}>
+        <Icon name={icons.rotate_cw}/>"Turn"
+      </button>
+      <button on.click={@attempt.turn(:flipped, @attempt.middle())}>
+        <Icon name={icons.flip_horizontal_2}/>"Flip"
+      </button>
+      <button class="ghost" on.click={@attempt = fresh_attempt(puzzle)}>"Reset"</button>
+      <button class="ghost" on.click={@attempt.arrange(puzzle.answer(@day.day_number()))}>
+        "Show me how"
+      </button>
+    </div>
+  </div>
+}
+
+fn fresh_attempt(puzzle: Puzzle) -> Attempt {
+  (width, height) = Window.size()
+  Attempt(puzzle.kit, width > height)
+}
+
+fn describe(progress: Progress, to_cover: Int) -> Text {
+  match progress {
+    :packed => "Packed, with just the right egg over!"
+    :spare_covered => "The starred egg has to stay bare."
+    :overlapping => "Some lids overlap."
+    :bare(count) if count == to_cover =>
+      "Cover every egg but the starred one. Drag a lid to move it, and tap to turn it."
+    :bare(count) => "{egg_total(count)} still to cover."
+  }
+}

@@ -1,0 +1,90 @@
+import test_tabs { BrowserTab, css, open_tab }
+import ./grid { Cell }
+import ./helpers { at }
+import ./screen { drag_through, drawn_cells, drawn_lids, egg_at }
+
+with test_tabs
+
+// Lid A is a line, B is a square and C is a corner. Today's egg is in row 3, column 3.
+const link = "/?lids=AAAA-BBCC-BBC.&tray=dozen"
+const table = "#play-table"
+
+// On a wide screen the table's corner is one row above the tray, and two columns to its left.
+fn drag(tab: BrowserTab, cells: [Cell]) {
+  drag_through(tab, table, cells.map(cell => cell.plus(at(1, 2))))
+}
+
+fn drawn(tab: BrowserTab) -> Text { drawn_lids(tab, table, :dozen) }
+
+fn status(tab: BrowserTab) -> Text { tab.texts(css("#play-status"))[0] }
+
+fn first_cell(tab: BrowserTab, letter: Str) -> Cell { drawn_cells(tab, table, letter)[0] }
+
+test "today's egg is packed by dragging and tapping" {
+  tab = open_tab(link)
+  expect tab.is_visible(css("{table} {egg_at(at(2, 2))}.wanted")) and tab.count(css(".wanted")) == 1
+  expect status(tab).starts_with("Cover every egg but the starred one.")
+  drag(tab, [first_cell(tab, "A"), at(0, 0)])
+  expect status(tab) == "7 eggs still to cover."
+  drag(tab, [first_cell(tab, "B"), at(0, 0)])
+  expect status(tab) == "Some lids overlap."
+  drag(tab, [at(0, 0), at(1, 0)])
+  drag(tab, [first_cell(tab, "C"), at(1, 2)])
+  expect status(tab) == "The starred egg has to stay bare."
+  drag(tab, [at(1, 2), at(1, 3)])
+  drag(tab, [at(1, 3)])
+  expect drawn(tab) == "AAAA-BBCC-BB.C"
+  expect status(tab) == "Packed, with just the right egg over!"
+}
+
+test "a drag that comes back to where it began isn't a tap" {
+  tab = open_tab(link)
+  drag(tab, [first_cell(tab, "A"), at(0, 0)])
+  drag(tab, [at(0, 0), at(0, -2), at(0, 0)])
+  expect drawn(tab) == "AAAA-....-...."
+}
+
+test "a touch that's interrupted puts the lid back" {
+  tab = open_tab(link)
+  start = first_cell(tab, "A")
+  tab.finger_down(css(table), F64(start.column + 2) * 100.0, F64(start.row + 1) * 100.0)
+  tab.finger_move(css(table), 200.0, 100.0)
+  expect drawn(tab) == "AAAA-....-...."
+  tab.cancel_touch()
+  expect first_cell(tab, "A") == start
+}
+
+test "the keys and the buttons move the lid in hand" {
+  tab = open_tab(link)
+  drag(tab, [first_cell(tab, "C"), at(0, 1)])
+  tab.click("Flip")
+  expect drawn(tab) == "CC..-.C..-...."
+  tab.click("Turn")
+  expect drawn(tab) == "CC..-....-...."
+  tab.focus(css(table))
+  for key in ["down", "right", "r", "f"] { tab.press(key) }
+  expect drawn(tab) == "..C.-.CC.-...."
+  start = first_cell(tab, "A")
+  for key in ["n", "down"] { tab.press(key) }
+  expect first_cell(tab, "A") == start.plus(at(1, 0))
+}
+
+test "the next day has another egg, for which yesterday's packing won't do" {
+  tab = open_tab(link)
+  tab.click("Show me how")
+  expect drawn(tab).find('.') == 12 and status(tab) == "Packed, with just the right egg over!"
+  tab.click("Day after")
+  expect tab.is_visible("The egg for Mar 2") and status(tab) == "The starred egg has to stay bare."
+  tab.click("Show me how")
+  expect drawn(tab).find('.') == 6
+  tab.click("Reset")
+  expect drawn(tab) == "....-....-...."
+}
+
+test "a look at the sheet doesn't disturb the lids" {
+  tab = open_tab(link)
+  drag(tab, [first_cell(tab, "A"), at(0, 0)])
+  tab.click("On paper")
+  tab.click("On screen")
+  expect drawn(tab) == "AAAA-....-...."
+}

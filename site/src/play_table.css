@@ -1,0 +1,23 @@
+.play-table {
+  --picture-height: max(20rem, 100dvh - 21rem);
+  --slide: 0.12s;
+}
+
+.play-table :global(.picture) {
+  background: light-dark(#efe3cd, #2b231c);
+  transition: background 0.4s;
+  touch-action: none;
+  cursor: grab;
+}
+
+.packed :global(.picture) { background: light-dark(#d5efd7, #16301e); box-shadow: 0 0 0 2px #3fae62; }
+
+/* A lid that's picked up moves to the front, and a touch that had begun on it could be lost. */
+g { pointer-events: none; }
+
+.wanted { --shell: #8f5a2f; }
+.packed .wanted { --shell: #3fae62; }
+.badge-star { fill: white; }
+
+.play-table:not(.packed) .in-hand :global(path) { stroke: var(--ink); stroke-width: 6; }
+.keys { inset: auto 0 0; }
