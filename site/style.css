@@ -49,7 +49,7 @@ h1 { font-size: clamp(1.75rem, 4vw, 2.4rem); }
   background: var(--card);
 }
 
-.panel h2 { font: 700 1.4rem var(--font-heading); }
+.panel h2 { margin: 0; font: 700 1.4rem var(--font-heading); }
 
 .panel h2::before {
   counter-increment: step;
@@ -82,6 +82,13 @@ h1 { font-size: clamp(1.75rem, 4vw, 2.4rem); }
 #cutting-board { touch-action: none; cursor: crosshair; }
 #verdict-board .egg { cursor: pointer; }
 #packing-board { --slide: 0.4s; }
+
+/* When every egg is green, a hop runs across the tray. */
+@keyframes hop { 40% { translate: 0 -18px; } }
+
+@media (prefers-reduced-motion: no-preference) {
+  .cheering .egg { animation: hop 0.5s calc(var(--wave) * 70ms) ease-in-out; }
+}
 
 .green { --shell: #3fae62; }
 .red { --shell: #dc4a3d; }
@@ -127,7 +134,8 @@ h1 { font-size: clamp(1.75rem, 4vw, 2.4rem); }
   .panel { padding: 0.75rem 0.6rem 0.5rem; }
   .panel h2 { font-size: 1.05rem; }
   .cutting { grid-column: span 2; }
-  .panel:not(.cutting) > p.muted { height: 0; visibility: hidden; }
+  .panel:not(.cutting) { grid-row: span 4; }
+  .panel:not(.cutting) > p.muted { display: none; }
   .panel [role="status"] { font-size: 0.875rem; }
 }
 

@@ -13,9 +13,9 @@ fn calendar(tab: BrowserTab, part: Str) -> List<Text> {
 
 test "only a winning set opens as a puzzle, and its link works in another browser" {
   tab = open_searched()
-  expect not tab.is_visible("Open your puzzle")
+  expect not tab.is_visible("Play or print it")
   cut_winner(tab)
-  tab.click("Open your puzzle")
+  tab.click("Play or print it")
   tab.click("Copy link")
   expect (tab.copied() else "").ends_with(link) and tab.is_visible("Link copied")
   friend = open_tab(link, browser: "friend")

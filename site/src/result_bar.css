@@ -3,7 +3,7 @@
   flex-wrap: wrap;
   gap: 0.5rem 1.5rem;
   align-items: center;
-  min-height: 5.5rem;
+  min-height: 5rem;
   padding: 0.5rem 1.25rem;
   border: 2px dashed light-dark(var(--pulp), #4a3e31);
   border-radius: 18px;
@@ -12,7 +12,7 @@
 
 .won { border: 2px solid #3fae62; background: light-dark(#e3f5e4, #16301e); }
 hgroup { flex: 1 1 18rem; }
-h2 { font: 700 1.4rem var(--font-heading); }
+h2 { margin: 0; font: 700 1.4rem var(--font-heading); }
 
 .hints { --cell: 0.9rem; display: flex; gap: 0.5rem; align-items: center; }
 .hints :global(.lid text) { visibility: hidden; }

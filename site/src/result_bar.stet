@@ -44,7 +44,7 @@ pub view ResultBar() {
       </button>
       if inspection.is_won {
         <a class="button primary" href={puzzle_link(workshop.card)}>
-          <Icon name={icons.calendar_days}/>"Open your puzzle"
+          <Icon name={icons.calendar_days}/>"Play or print it"
         </a>
       }
     </div>

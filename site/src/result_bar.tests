@@ -35,6 +35,6 @@ test "hints come one lid at a time, and don't follow to another tray" {
     == Set.of([at(0, 1), at(0, 2), at(1, 0), at(1, 1), at(1, 2)])
   tab.click("Show another")
   expect tab.count(css(".hints .lid")) == 2 and tab.is_visible("Hide hints")
-  tab.click("The flat")
+  tab.click("Flat")
   expect tab.count(css(".hints .lid")) == 0
 }

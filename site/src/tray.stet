@@ -8,13 +8,13 @@ pub type Rows = Int where 1 <= it <= max_rows
 pub type Columns = Int where 1 <= it <= max_columns
 
 // `min_lid` is the fewest eggs that a lid may cover, and `par` is a number of lids to aim for.
-pub table Tray | title: Str    | rows: Rows | columns: Columns | min_lid: Int | par: Int {
-  dozen        | "The dozen"   | 3          | 4                | 3            | 2
-  fifteen      | "The fifteen" | 3          | 5                | 3            | 3
-  square       | "The square"  | 4          | 4                | 4            | 2
-  score        | "The score"   | 4          | 5                | 4            | 3
-  crate        | "The crate"   | 5          | 5                | 5            | 3
-  flat         | "The flat"    | 5          | 6                | 5            | 3
+pub table Tray | title: Str | rows: Rows | columns: Columns | min_lid: Int | par: Int {
+  dozen        | "Dozen"    | 3          | 4                | 3            | 2
+  fifteen      | "Fifteen"  | 3          | 5                | 3            | 3
+  square       | "Square"   | 4          | 4                | 4            | 2
+  score        | "Score"    | 4          | 5                | 4            | 3
+  crate        | "Crate"    | 5          | 5                | 5            | 3
+  flat         | "Flat"     | 5          | 6                | 5            | 3
 }
 
 pub fn Tray.egg_count(self) -> Int { @rows * @columns }

@@ -29,9 +29,9 @@ pub view TrayPicker() {
         <small id="record-{tray.name}" class="muted">
           if fewest is some(count) {
             if count <= tray.par { <Icon name={icons.star} class="star" aria-label="At par"/> }
-            "Won with {lid_total(count)}"
+            <span>"Won with {lid_total(count)}"</span>
           } else {
-            "{tray.egg_count()} eggs"
+            <span>"{tray.egg_count()} eggs"</span>
           }
         </small>
       </button>

@@ -9,20 +9,20 @@ fn record(tab: BrowserTab) -> Text { tab.texts(css("#record-dozen"))[0] }
 test "each tray keeps its own cut, through a switch and a reload" {
   tab = open_searched()
   cut(tab, [at(0, 1), at(0, 2)])
-  tab.click("The square")
+  tab.click("Square")
   expect drawn_verdicts(tab, :square) == "????-????-????-????" and tab.is_disabled("Undo")
   cut(tab, [at(3, 0), at(3, 3)])
   tab.reload()
   expect drawn_lids(tab, "#cutting-board", :square) == "....-....-....-AAAA"
-  tab.click("The dozen")
+  tab.click("Dozen")
   expect drawn_lids(tab, "#cutting-board", :dozen) == "AAAB-A.BB-ACCC"
 }
 
 test "an egg that was chosen on a large tray isn't kept for a small one" {
   tab = open_tab("/")
-  tab.click("The flat")
+  tab.click("Flat")
   tab.click(css("#verdict-board {egg_at(at(4, 5))}"))
-  tab.click("The dozen")
+  tab.click("Dozen")
   wait(1s)
   expect tab.texts(css("#packing-status")) == ["This leaves out the egg in row 1, column 1."]
 }

@@ -30,6 +30,7 @@ pub view VerdictPanel(edit chosen: Cell, edit hovered: Cell?) {
         rows={tray.rows}
         columns={tray.columns}
         id="verdict-board"
+        class.cheering={inspection.is_won}
         role="application"
         aria-label="Eggs to point at"
         aria-describedby="verdict-keys"
@@ -40,7 +41,11 @@ pub view VerdictPanel(edit chosen: Cell, edit hovered: Cell?) {
       >
         <Carton tray={tray}/>
         for egg in tray.eggs() key egg {
-          <JudgedEgg at={egg} on.pointerenter={@hovered = egg}/>
+          <JudgedEgg
+            at={egg}
+            style.--wave="{egg.row + egg.column}"
+            on.pointerenter={@hovered = egg}
+          />
         }
 
         <Ring at={@hovered else @chosen}/>
