@@ -43,6 +43,9 @@ view CuttingBoard() {
   var cursor = Cell { row: 0, column: 0 }
   var pointer: Int? = none  // The one that's drawing. Any other finger is ignored.
 
+  // If the screen was left in the middle of a stroke, nothing else would ever end it.
+  task drop_stale_stroke { workshop.cancel_stroke() }
+
   fn press(event: PointerEvent) {
     egg = cell_under(event, workshop.tray.columns)
     if event.button != 0 or workshop.stroke_tip is not none or not workshop.tray.has(egg) { return }

@@ -90,3 +90,17 @@ test "lids can be cut with the keys alone" {
 
   expect drawn(tab) == "AA..-.A.B-...."
 }
+
+test "a stroke is dropped if the screen is left while it's under way" {
+  tab = open_tab("/?lids=AAAA-A.BB-ABBB&tray=dozen")
+  tab.click("Cut your own lids")
+  point(tab, board, at(0, 1))
+  tab.pointer_down()
+  point(tab, board, at(0, 2))
+  tab.back()
+  tab.pointer_up()
+  tab.forward()
+  expect drawn(tab) == first_cut
+  cut(tab, [at(0, 0)])
+  expect drawn(tab) == ".DBB-A.BB-ACCC"
+}
