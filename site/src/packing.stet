@@ -78,6 +78,7 @@ pub fn is_packed(kit: Kit, spare: Cell, poses: [Pose]) -> Bool {
 
   var covered = Set<Cell>()
   for done, lid in kit.lids {
+    // The lids so far are on the tray, are apart, and cover just what's in `covered`.
     invariant every i in 0..done { stays_on(kit.tray, kit.lids[i].shape, poses[i]) }
     invariant every egg: Cell {
       covered.has(egg) == any i in 0..done { covers(kit.lids[i].shape, poses[i], egg) }

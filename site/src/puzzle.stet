@@ -44,5 +44,5 @@ pub fn egg_on(tray: Tray, day: Int) -> Cell {
 
 pub proof fn no_egg_comes_twice_in_a_round(tray: Tray, day: Int, later: Int) {
   require day < later < day + tray.egg_count()
-  claim egg_on(tray, day) != egg_on(tray, later) by { cases tray }
+  claim egg_on(tray, day) != egg_on(tray, later)
 }

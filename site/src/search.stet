@@ -51,15 +51,12 @@ fn spots_for(tray: Tray, shape: Shape) -> List<Spot> {
   claim are_all_spots(result, tray, shape)
 
   var spots = List<Spot>()
-  poses = poses_on(tray)
-  for done, pose in poses {
-    invariant every spot in spots { is_spot(spot, tray, shape) }
-    invariant every tried in poses[..done] { is_listed(spots, tray, shape, tried) }
-
+  for pose in poses_on(tray) {
     eggs = footprint(tray, shape, pose) else continue
     if not spots.any(spot => spot.eggs == eggs) { spots.push(Spot { pose, eggs }) }
   }
 
+  // No pose was missed, since one that's on the tray has its first cell on an egg.
   prove every pose: Pose {
     if stays_on(tray, shape, pose) { tray.has(pose.at) }
   } by {
@@ -142,6 +139,7 @@ fn Packer.finish(self, bare: EggSet, in_hand: [Bool]) -> List<Pose>? {
   }
 
   for lid in 0..in_hand.size {
+    // In any way to finish, none of the lids tried so far is the one over the egg.
     invariant every poses: List<Pose> {
       if finishes(@kit, bare, in_hand, poses) {
         every tried in 0..lid {
@@ -157,6 +155,7 @@ fn Packer.finish(self, bare: EggSet, in_hand: [Bool]) -> List<Pose>? {
   none
 }
 
+// Looks for a way to finish in which this lid is the one over `egg`.
 fn Packer.finish_with(self, lid: Int, egg: Cell, bare: EggSet, in_hand: [Bool]) -> List<Pose>? {
   require 0 <= lid < in_hand.size and in_hand.size == @kit.lids.size and in_hand[lid]
   claim if result is some(poses) { finishes(@kit, bare, in_hand, poses) }
@@ -174,15 +173,7 @@ fn Packer.finish_with(self, lid: Int, egg: Cell, bare: EggSet, in_hand: [Bool]) 
     }
 
     if not spot.eggs.holds(egg) or not spot.eggs.is_within(bare) { continue }
-    rest = bare.without(spot.eggs)
-    prove every poses: List<Pose> {
-      if finishes(@kit, bare, in_hand, poses)
-          and is_footprint(spot.eggs, @kit.lids[lid].shape, poses[lid]) {
-        finishes(@kit, rest, others, poses)
-      }
-    }
-
-    var poses = @finish(rest, others) else continue
+    var poses = @finish(bare.without(spot.eggs), others) else continue
     poses[lid] = spot.pose
     return poses
   }

@@ -1,4 +1,4 @@
-// The trays that there are to cover, from the easiest to the hardest.
+// The trays that there are to cover, from the smallest to the largest.
 import ./grid { Cell }
 
 pub const max_rows = 5
