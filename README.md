@@ -57,7 +57,7 @@ packing.stet, is the definition of a packing that they share.
 - That each tray can be won with the number of lids that earns its star. That number isn't claimed
   to be the least possible.
 - All that's drawn. Page tests read back the eggs' colors, the lids' positions, the dates on the
-  sheet and its scale. No sheet has been tried on real paper.
+  sheet and its scale. No test presses Print, and no sheet has been tried on real paper.
 
 ## The code
 

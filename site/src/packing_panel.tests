@@ -29,6 +29,8 @@ test "a red egg has no lids round it, and says why" {
   tab.press_in("Eggs to point at", "down")
   expect status(tab) == "Every way has been tried, and none leaves out the egg in row 2, column 1."
   expect drawn(tab) == "....-....-...." and tab.is_visible("No way to pack")
+  expect tab.count(css("#packing-board {egg_at(at(1, 0))}.red")) == 1
+  expect tab.count(css("#packing-board .sign")) == 1
   expect tab.is_disabled("Cut from this layout")
 }
 

@@ -80,5 +80,6 @@ test "each answer leaves out its own day's egg" {
   tab.click("Add a page of answers")
   expect tab.count(css("figure")) == 12
   expect tab.texts(css("figcaption"))[1] == "Day 2, Mar 2"
+  expect tab.count(css("figure:nth-of-type(2) {egg_at(at(1, 1))}")) == 1
   expect drawn_lids(tab, "figure:nth-of-type(2)", :dozen) == "AAAA-A.BB-ABBB"
 }

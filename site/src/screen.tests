@@ -10,11 +10,16 @@ fn attribute(tab: BrowserTab, selector: Str, name: Str) -> Text {
   tab.attribute(css(selector), name) else panic("{selector} has no {name}")
 }
 
+// The numbers in a style such as "transform: translate(1, 2)".
+fn arguments(style: Str) -> List<Int> {
+  style.split('(').list()[1].cut(')').0.split(',').list().map(part => number(part))
+}
+
 // The cells that a lid's bumps are drawn on, once its transform has moved them.
 pub fn drawn_cells(tab: BrowserTab, picture: Str, letter: Str) -> List<Cell> {
   face = "{picture} [data-letter='{letter}'] .card-face"
   style = attribute(tab, face, "style")
-  matrix = style.split('(').list()[1].cut(')').0.split(',').list().map(part => number(part))
+  matrix = arguments(style)
   List.filled_by(tab.count(css("{face} circle")), i => {
     bump = "{face} circle:nth-of-type({i + 1})"
     (x, y) = (number(attribute(tab, bump, "cx")), number(attribute(tab, bump, "cy")))
@@ -25,11 +30,19 @@ pub fn drawn_cells(tab: BrowserTab, picture: Str, letter: Str) -> List<Cell> {
   })
 }
 
+fn label_cell(tab: BrowserTab, picture: Str, letter: Str) -> Cell {
+  style = attribute(tab, "{picture} [data-letter='{letter}'] text", "style").replace("px", "")
+  offsets = arguments(style)
+  at(offsets[1] / 100, offsets[0] / 100)
+}
+
 // Spells what's drawn over a tray as a card is spelled. Overlapping lids show as extra letters.
 pub fn drawn_lids(tab: BrowserTab, picture: Str, tray: Tray) -> Text {
   var over = Map<Cell, Text>()
   for letter in tab.texts(css("{picture} .lid text")) {
-    for cell in drawn_cells(tab, picture, letter) { over.get_or_insert(cell, "").add(letter) }
+    cells = drawn_cells(tab, picture, letter)
+    expect cells.has(label_cell(tab, picture, letter))
+    for cell in cells { over.get_or_insert(cell, "").add(letter) }
   }
 
   symbols = tray.eggs().map(egg => over.get(egg) else ".")

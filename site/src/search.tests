@@ -20,6 +20,13 @@ test "four blocks that are made of straight threes free only the center" {
   expect outcome(kit_of(:crate, "AAABB-AAABB-CC.BB-CCDDD-CCDDD")) == "xxxxx-xxxxx-xxoxx-xxxxx-xxxxx"
 }
 
+// These took the most steps in a sample of the largest tray's sets. A separate program gave the
+// answer.
+test "five lids on the largest tray" {
+  expect outcome(kit_of(:flat, "AACCCC-ABCCCE-AB.EEE-ABDEEE-BBDDDD"))
+    == "oooooo-xoooox-oxooxo-xoooox-oooooo"
+}
+
 // The plain way: each lid in turn is slid to every place, after each of its turns and flips.
 fn can_cover(bare: Set<Cell>, lids: [List<Cell>]) -> Bool {
   [first, ..] = lids else return bare.is_empty()

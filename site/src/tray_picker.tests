@@ -18,6 +18,15 @@ test "each tray keeps its own cut, through a switch and a reload" {
   expect drawn_lids(tab, "#cutting-board", :dozen) == "AAAB-A.BB-ACCC"
 }
 
+test "an undo and a redo are saved too" {
+  (tab, other) = (open_tab("/"), open_tab("/"))
+  tab.click("Clear")
+  tab.click("Undo")
+  expect drawn_lids(other, "#cutting-board", :dozen) == "AABB-A.BB-ACCC"
+  tab.click("Redo")
+  expect drawn_lids(other, "#cutting-board", :dozen) == "....-....-...."
+}
+
 test "an egg that was chosen on a large tray isn't kept for a small one" {
   tab = open_tab("/")
   tab.click("Flat")
