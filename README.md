@@ -30,6 +30,15 @@ It's written in Stet, whose pages are experimental. It has only been tried in Ch
 
 The brief left these open, so they were decided here.
 
+| Tray | Rows × columns | A lid covers at least | A star takes at most |
+|-|-|-|-|
+| Dozen | 3 × 4 | 3 eggs | 2 lids |
+| Fifteen | 3 × 5 | 3 eggs | 3 lids |
+| Square | 4 × 4 | 4 eggs | 2 lids |
+| Score | 4 × 5 | 4 eggs | 3 lids |
+| Crate | 5 × 5 | 5 eggs | 3 lids |
+| Flat | 5 × 6 | 5 eggs | 3 lids |
+
 - Lids may be turned and flipped, as card can be. They may not hang over the tray's edge.
 - Connected means side to side. A lid that's cut in two becomes two pieces, and a piece that's too
   small is a dashed scrap. Nothing is searched while there's a scrap.

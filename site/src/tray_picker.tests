@@ -60,3 +60,13 @@ test "cutting still works when nothing can be saved" {
   cut(tab, [at(0, 1), at(0, 2)])
   expect drawn_lids(tab, "#cutting-board", :dozen) == "AAAB-A.BB-ACCC"
 }
+
+test "each tray tells the player its own minimum" {
+  tab = open_tab("/")
+  for (title, minimum) in [
+    ("Dozen", 3), ("Fifteen", 3), ("Square", 4), ("Score", 4), ("Crate", 5), ("Flat", 5),
+  ] {
+    tab.click(title)
+    expect tab.texts(css(".cutting strong")) == ["Each lid covers at least {minimum}."]
+  }
+}
