@@ -1,8 +1,8 @@
 // The card that lies over a tray, and how the player has cut it so far.
 import ./grid { Cell }
-import ./kit { Kit, Piece }
+import ./kit { Kit, Piece, make_a_kit }
 import ./packing { Pose, placed }
-import ./shape { Shape, split }
+import ./shape { Shape, are_apart, split }
 import ./tray { Tray }
 
 // There's one for each egg of the largest tray, so they can't run out.
@@ -30,16 +30,79 @@ pub fn Card.is_blank(self) -> Bool { @marks.is_empty() }
 
 pub fn Card.mark_at(self, egg: Cell) -> Int? { @marks.get(egg) }
 
+// The piece lies on eggs that have its mark, and takes in every such egg that's beside it.
+pub spec fn Card.has_piece(self, piece: Piece) -> Bool {
+  (every cell in piece.shape.cells { @tray.has(cell) and @marks.get(cell) == piece.mark })
+    and every own in piece.shape.cells {
+      every egg: Cell {
+        if @tray.has(egg) and egg.touches(own) and @marks.get(egg) == piece.mark {
+          piece.shape.cells.has(egg)
+        }
+      }
+    }
+}
+
+// These are just the pieces that were cut, and each covered egg is in exactly one of them.
+pub spec fn Card.is_cut_into(self, pieces: [Piece]) -> Bool {
+  (every piece in pieces { @has_piece(piece) })
+    and (every egg: Cell {
+      if @tray.has(egg) and @marks.has(egg) {
+        any piece in pieces { piece.shape.cells.has(egg) }
+      }
+    })
+    and every j in 0..pieces.size {
+      every i in 0..j { are_apart(pieces[i].shape, pieces[j].shape) }
+    }
+}
+
 // The pieces, in the order of their letters.
 pub fn Card.pieces(self) -> List<Piece> {
-  Set.of(@marks.values())
-    .keys()
-    .sorted()
-    .flat_map(mark => { @shapes(mark).map(shape => Piece { mark, shape }) })
+  claim @is_cut_into(result)
+
+  marks = Set.of(@marks.values()).keys().sorted()
+  prove marks.all_distinct(mark => mark)
+  prove every _, mark in @marks { marks.has(mark) }
+  var pieces = List<Piece>()
+  for done, mark in marks {
+    invariant every piece in pieces { @has_piece(piece) and marks[..done].has(piece.mark) }
+    invariant every egg: Cell {
+      if @tray.has(egg) and @marks.get(egg) is some(over) and marks[..done].has(over) {
+        any piece in pieces { piece.shape.cells.has(egg) }
+      }
+    }
+
+    invariant every j in 0..pieces.size {
+      every i in 0..j { are_apart(pieces[i].shape, pieces[j].shape) }
+    }
+
+    pieces.append(@pieces_marked(mark))
+  }
+
+  pieces
 }
 
 // Fails with the Flaw, if the pieces don't make a kit.
-pub fn Card.kit(self) -> Kit { Kit.of(@tray, @pieces()) }
+pub fn Card.kit(self) -> Kit {
+  claim succeeds == make_a_kit(@tray, @pieces())
+  claim if succeeds { result.tray == @tray and @is_cut_into(result.lids) }
+
+  Kit.of(@tray, @pieces())
+}
+
+fn Card.pieces_marked(self, mark: Int) -> List<Piece> {
+  claim every piece in result { piece.mark == mark and @has_piece(piece) }
+  claim every egg: Cell {
+    if @tray.has(egg) and @marks.get(egg) == mark {
+      any piece in result { piece.shape.cells.has(egg) }
+    }
+  }
+
+  claim every j in 0..result.size {
+    every i in 0..j { are_apart(result[i].shape, result[j].shape) }
+  }
+
+  @shapes(mark).map(shape => Piece { mark, shape })
+}
 
 fn Card.shapes(self, mark: Int) -> List<Shape> {
   split(@tray.eggs().filter(egg => @mark_at(egg) == mark))

@@ -65,3 +65,14 @@ test "after any edits, each letter is one piece, and the card reads back" (
     == tray.eggs().count(egg => card.mark_at(egg) is not none)
   expect Card.read(tray, card.spelled()) == card
 }
+
+test "pieces come in the order of their letters" {
+  expect card_of(:dozen, "CCAA-DD.B-....").pieces().map(piece => letter(piece.mark))
+    == ["A", "B", "C", "D"]
+}
+
+test "there are letters enough for a piece on every egg of the largest tray" {
+  card = card_of(:flat, "ABABAB-BABABA-ABABAB-BABABA-ABABAB")
+  expect Set.of(card.pieces().map(piece => letter(piece.mark))).size == 30
+  expect Card.read(:flat, card.spelled()) == card
+}

@@ -18,10 +18,13 @@ pub type Kit { pub readonly tray: Tray, pub readonly lids: List<Piece> }
 // Why some pieces aren't a kit.
 pub type Flaw = too_many_bare(count: Int) | none_bare | scrap(Piece)
 
+pub spec fn make_a_kit(tray: Tray, pieces: [Piece]) -> Bool {
+  pieces.sum(piece => piece.shape.cells.size) == tray.egg_count() - 1
+    and every piece in pieces { piece.shape.cells.size >= tray.min_lid }
+}
+
 pub fn Kit.of(tray: Tray, pieces: [Piece]) -> Kit {
-  claim succeeds
-    == (pieces.sum(piece => piece.shape.cells.size) == tray.egg_count() - 1
-      and every piece in pieces { piece.shape.cells.size >= tray.min_lid })
+  claim succeeds == make_a_kit(tray, pieces)
   claim if succeeds { result.tray == tray and result.lids == pieces }
 
   if pieces.first_where(piece => piece.is_scrap(tray)) is some(scrap) { fail Flaw.scrap(scrap) }

@@ -13,11 +13,24 @@ pub type Shape { pub readonly cells: List<Cell> }
     every earlier in 0..later { @cells[earlier] != @cells[later] }
   }
 
+// None of `cells` is beside the shape without being part of it.
+pub spec fn is_whole(shape: Shape, cells: [Cell]) -> Bool {
+  every own in shape.cells {
+    every cell in cells {
+      if cell.touches(own) { shape.cells.has(cell) }
+    }
+  }
+}
+
+pub spec fn are_apart(a: Shape, b: Shape) -> Bool {
+  every cell in a.cells { not b.cells.has(cell) }
+}
+
 // All of `cells` that can be reached from `start` without leaving them.
 pub fn Shape.around(start: Cell, cells: [Cell]) -> Shape {
   claim result.cells[0] == start
   claim every cell in result.cells { cell == start or cells.has(cell) }
-  claim every cell in cells { not result.can_grow_to(cell) }
+  claim is_whole(result, cells)
 
   var shape = Shape { cells: [start] }
   loop {
@@ -45,10 +58,43 @@ pub fn Shape.middle(self) -> Cell {
 
 // Sorts cells into the shapes that they make.
 pub fn split(cells: [Cell]) -> List<Shape> {
+  claim every shape in result {
+    is_whole(shape, cells) and every cell in shape.cells { cells.has(cell) }
+  }
+
+  claim every cell in cells {
+    any shape in result { shape.cells.has(cell) }
+  }
+
+  claim every j in 0..result.size {
+    every i in 0..j { are_apart(result[i], result[j]) }
+  }
+
   var shapes = List<Shape>()
   for cell in cells {
-    if not shapes.any(shape => shape.cells.has(cell)) { shapes.push(Shape.around(cell, cells)) }
+    invariant every shape in shapes { is_whole(shape, cells) }
+    invariant every j in 0..shapes.size {
+      every i in 0..j { are_apart(shapes[i], shapes[j]) }
+    }
+
+    if shapes.any(shape => shape.cells.has(cell)) { continue }
+    found = Shape.around(cell, cells)
+    prove every shape in shapes { are_apart(shape, found) } by {
+      stays_outside(shape, found, cells, found.cells.size)
+    }
+
+    shapes.push(found)
   }
 
   shapes
+}
+
+// A shape that starts outside a whole one never enters it, since it would have to touch it first.
+proof fn stays_outside(whole: Shape, other: Shape, cells: [Cell], count: Int) {
+  require is_whole(whole, cells) and not whole.cells.has(other.cells[0])
+  require every cell in other.cells { cells.has(cell) }
+  require 0 <= count <= other.cells.size
+  claim every i in 0..count { not whole.cells.has(other.cells[i]) }
+
+  if count > 0 { stays_outside(whole, other, cells, count - 1) }
 }
