@@ -13,6 +13,7 @@ pub fn letter(mark: Int) -> Text { "{Char(letters[mark])}" }
 // `marks` says which piece covers each egg, and leaves out the eggs that are bare. The cells that
 // share a mark are kept connected, by giving a new mark to whatever gets cut off.
 pub type Card { pub readonly tray: Tray, marks: Map<Cell, Int> }
+  claim every method { @tray == old @tray }
 
 pub fn Card.new(tray: Tray) -> Card { Card { tray, marks: Map() } }
 
@@ -161,6 +162,8 @@ pub fn Card.spelled(self) -> Text {
 }
 
 pub fn Card.read(tray: Tray, spelling: Str) -> Card? {
+  claim if result is some(card) { card.tray == tray }
+
   rows = spelling.split('-').list()
   if rows.size != tray.rows or rows.any(row => row.size != tray.columns) { return none }
   var card = Card(tray)

@@ -1,6 +1,7 @@
 // Tries the workshop's lids on each egg in turn, and starts over whenever they change.
 import ./grid { Cell }
 import ./survey { Survey, Verdict }
+import ./win { Win }
 import ./workshop
 
 // This leaves the page free between two searches, and lets the eye follow them.
@@ -18,7 +19,7 @@ task inspect {
     if edit @survey is some(survey) { survey.decide(egg) }
   }
 
-  if @is_won { workshop.save_win() }
+  if @is_won and Win.of(workshop.card) is some(win) { workshop.save_win(win) }
 }
 
 pub fn verdict(egg: Cell) -> Verdict {

@@ -2,18 +2,22 @@
 import json { Json }
 import ./card { Card }
 import ./tray { Tray }
+import ./win { Win }
 
 // The first tray starts with a near miss, which shows the idea better than a blank card would.
 const first_cut = "AABB-A.BB-ACCC"
 
 // Each map goes from a tray's name to a card's spelling. Whatever can't be read is left blank.
-pub data Notebook {
+pub type Notebook {
   open_tray: Text = "",
   drafts: Map<Text, Text> = Map(),
   best_cuts: Map<Text, Text> = Map(),
 }
+  claim every method except [keep_win] { identical(@best_cuts, old @best_cuts) }
 
-Notebook is Json
+pub Notebook is Json
+
+pub fn Notebook.new() -> Notebook { Notebook {} }
 
 pub fn Notebook.tray(self) -> Tray { Tray.from_name(@open_tray) else :dozen }
 
@@ -27,11 +31,28 @@ pub fn Notebook.keep_draft(edit self, card: Card) {
   @drafts[card.tray.name] = card.spelled()
 }
 
-// The winning cut with the fewest lids.
-pub fn Notebook.best(self, tray: Tray) -> Card? { Card.read(tray, try @best_cuts.get(tray.name)) }
+pub fn Notebook.without_drafts(self) -> Notebook { Notebook { best_cuts: @best_cuts } }
+
+// The winning cut with the fewest lids. It's searched again, and one that doesn't win is ignored.
+pub fn Notebook.best(self, tray: Tray) -> Win? {
+  claim if result is some(win) { win.card.tray == tray }
+
+  Win.read(tray, try @best_cuts.get(tray.name))
+}
 
 // Of two wins with as many lids, the later is kept.
-pub fn Notebook.keep_win(edit self, card: Card) {
-  if @best(card.tray) is some(best) and best.pieces().size < card.pieces().size { return }
-  @best_cuts[card.tray.name] = card.spelled()
+pub fn Notebook.keep_win(edit self, win: Win) {
+  claim if (old self).best(win.card.tray) is some(best) and best.lid_count() < win.lid_count() {
+    identical(self, old self)
+  } else {
+    @best_cuts.get(win.card.tray.name) == win.card.spelled()
+  }
+
+  claim every name: Text {
+    name == win.card.tray.name or @best_cuts.get(name) == (old @best_cuts).get(name)
+  }
+
+  tray = win.card.tray
+  if @best(tray) is some(best) and best.lid_count() < win.lid_count() { return }
+  @best_cuts[tray.name] = win.card.spelled()
 }

@@ -61,6 +61,15 @@ pub spec fn is_packing(kit: Kit, spare: Cell, poses: [Pose]) -> Bool {
     })
 }
 
+// Whichever egg a customer points at, the kit can be packed round it.
+pub spec fn frees_every_egg(kit: Kit) -> Bool {
+  every egg: Cell {
+    if kit.tray.has(egg) {
+      any poses: List<Pose> { is_packing(kit, egg, poses) }
+    }
+  }
+}
+
 // The cells that a shape lies on.
 pub fn placed(shape: Shape, pose: Pose) -> List<Cell> {
   claim result.size == shape.cells.size

@@ -1,7 +1,7 @@
 // A kit that can leave out any egg, and the egg that it's asked to leave out on each day.
 import ./grid { Cell }
 import ./kit { Kit }
-import ./packing { Pose, is_packing }
+import ./packing { Pose, frees_every_egg, is_packing }
 import ./search { Packer }
 import ./tray { Tray }
 
@@ -13,11 +13,7 @@ pub type Puzzle { pub readonly kit: Kit, answers: Map<Cell, List<Pose>> }
 
 pub fn Puzzle.of(kit: Kit) -> Puzzle? {
   claim if result is some(puzzle) { puzzle.kit == kit }
-  claim if result is none {
-    any egg in kit.tray.eggs() {
-      every poses: List<Pose> { not is_packing(kit, egg, poses) }
-    }
-  }
+  claim (result is not none) == frees_every_egg(kit)
 
   packer = Packer(kit)
   var answers = Map<Cell, List<Pose>>()

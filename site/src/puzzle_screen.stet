@@ -10,15 +10,12 @@ import ./play { Play }
 import ./puzzle { Puzzle }
 import ./puzzle_sheet { PuzzleSheet }
 import ./tray { Tray }
+import ./win { Win }
 import ./words { lid_total }
 
 pub fn puzzle_link(card: Card) -> Href { "/?lids={card.spelled()}&tray={card.tray.name}" }
 
-// Anyone can write an address, so its lids are searched again before they're called a puzzle.
-fn read_puzzle(tray: Str, lids: Str) -> Puzzle? {
-  card = try Card.read(try Tray.from_name(tray), lids)
-  Puzzle.of(card.kit() catch _ { return none })
-}
+fn read_puzzle(tray: Str, lids: Str) -> Puzzle? { Win.read(try Tray.from_name(tray), lids)?.puzzle }
 
 fn today() -> Date {
   locale.local_date(Clock.now()) else panic("the clock is out of range")

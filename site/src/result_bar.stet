@@ -33,8 +33,8 @@ pub view ResultBar() {
       for lid in par_lids(tray)[..@hints] { <LoneLid piece={lid}/> }
     </div>
     <div class="row">
-      if workshop.notebook.best(tray) is some(best) and not inspection.is_won {
-        <button class="ghost" on.click={workshop.replace_card(best)}>
+      if workshop.best(tray) is some(best) and not inspection.is_won {
+        <button class="ghost" on.click={workshop.replace_card(best.card)}>
           <Icon name={icons.history}/>"Back to your best"
         </button>
       }

@@ -8,7 +8,7 @@ import ./workshop
 pub view TrayPicker() {
   <nav class="trays" aria-label="Trays">
     for tray in Tray.all {
-      fewest = workshop.notebook.best(tray).map(best => best.pieces().size)
+      fewest = workshop.best(tray).map(best => best.lid_count())
       <button
         class="plain"
         aria-label={tray.title}

@@ -1,4 +1,4 @@
-import test_tabs { BrowserTab, css, open_tab, wait }
+import test_tabs { BrowserTab, css, open_blank_tab, open_tab, wait }
 import ./helpers { at }
 import ./screen { cut, cut_winner, drawn_lids, drawn_verdicts, egg_at, open_searched }
 
@@ -44,6 +44,22 @@ test "a win is recorded, and a near miss isn't" {
   tab.click("Clear")
   tab.reload()
   expect record(tab) == "Won with 2 lids" and tab.count(css(".trays .star")) == 1
+}
+
+test "a saved best counts only if it wins when it's searched again" {
+  tab = open_blank_tab()
+  tab.store(
+    :local,
+    "one-egg-over",
+    `{"best_cuts":{"dozen":".AAA-AAAA-AAAA","square":"AAAA-A.BB-ABBB-ABBB","flat":"A.....-......-......-......-......"}}`,
+  )
+  tab.visit("/")
+  expect tab.texts(css(".trays small"))
+    == ["12 eggs", "15 eggs", "Won with 2 lids", "20 eggs", "25 eggs", "30 eggs"]
+  expect tab.count(css(".trays .star")) == 1 and tab.count(css(".trays .green")) == 1
+  expect not tab.is_visible("Back to your best")
+  cut_winner(tab)
+  expect record(tab) == "Won with 2 lids"
 }
 
 test "a tab follows what another tab cuts, and can't undo past it" {

@@ -7,9 +7,14 @@ import ./kit { Kit }
 import ./notebook { Notebook }
 import ./stroke { Stroke }
 import ./tray { Tray }
+import ./win { Win }
 
-live saved = storage.slot("one-egg-over", Notebook {}, on.outside_change: follow_other_tab())
-pub live notebook = @saved.value
+live saved = storage.slot("one-egg-over", Notebook(), on.outside_change: follow_other_tab())
+live notebook = @saved.value
+
+// Reading a best cut takes a search, so these don't follow the drafts, which change at each stroke.
+live records = @notebook.without_drafts()
+live best_wins = Tray.all.filter_map(tray => @records.best(tray))
 
 // This is a var of its own, so that the page still works in a browser that won't save.
 var kept_card = @notebook.draft(@notebook.tray())
@@ -23,6 +28,8 @@ pub live stroke_tip = @stroke?.tip
 pub live can_undo = @history.can_undo()
 pub live can_redo = @history.can_redo()
 
+pub fn best(tray: Tray) -> Win? { @best_wins.first_where(win => win.card.tray == tray) }
+
 fn kit_on(card: Card) -> Kit? {
   card.kit() catch _ { none }
 }
@@ -32,10 +39,7 @@ fn save() {
   @saved.change(it => it.keep_draft(draft))
 }
 
-pub fn save_win() {
-  winner = copy @card
-  @saved.change(it => it.keep_win(winner))
-}
+pub fn save_win(win: Win) { @saved.change(it => it.keep_win(win)) }
 
 pub fn open_tray(tray: Tray) {
   if tray == @tray { return }
