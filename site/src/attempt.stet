@@ -2,7 +2,7 @@
 import ./bounds { Bounds, laid_down }
 import ./grid { Cell, Turn }
 import ./kit { Kit }
-import ./packing { Pose, is_packed, placed }
+import ./packing { Pose, is_packed, is_packing, placed }
 import ./shape { Shape }
 
 // Cells are counted from the tray's first egg, so the table's corner may be negative. `stack` has
@@ -13,9 +13,15 @@ pub type Attempt {
   pub readonly poses: List<Pose>,
   pub readonly stack: List<Int>,
 }
+  // The lids are never changed, and the stack has each of them once, so all of them are drawn.
+  claim every method { identical(@kit, old @kit) }
+  claim @poses.size == @kit.lids.size
+  claim is_permutation(@stack, range_list(0, @kit.lids.size))
 
 // The lids start beside the tray on a wide screen, and below it on a narrow one.
 pub fn Attempt.new(kit: Kit, is_wide: Bool) -> Attempt {
+  claim identical(result.kit, kit)
+
   tray = kit.tray
   start = if is_wide {
     Cell { row: 0, column: tray.columns + 1 }
@@ -102,6 +108,8 @@ pub fn Attempt.arrange(edit self, poses: [Pose]) {
 pub type Progress = packed | spare_covered | overlapping | bare(count: Int)
 
 pub fn Attempt.progress(self, spare: Cell) -> Progress {
+  claim (result == :packed) == is_packing(@kit, spare, @poses)
+
   if is_packed(@kit, spare, @poses) { return :packed }
   covered = @stack.flat_map(lid => @cells(lid)).filter(cell => @kit.tray.has(cell))
   if covered.has(spare) { return :spare_covered }

@@ -151,7 +151,12 @@ fn Card.separate(edit self, mark: Int) {
 fn Card.unused_mark(self) -> Int {
   used = @marks.values()
   var mark = 0
-  while used.has(mark) { mark += 1 }
+  while used.has(mark) {
+    decreases used.count(other => other >= mark)
+
+    mark += 1
+  }
+
   mark
 }
 

@@ -42,3 +42,9 @@ pub proof fn no_egg_comes_twice_in_a_round(tray: Tray, day: Int, later: Int) {
   require day < later < day + tray.egg_count()
   claim egg_on(tray, day) != egg_on(tray, later)
 }
+
+// So a printed sheet, begun again after its last day, still agrees with the screen.
+pub proof fn each_round_is_like_the_last(tray: Tray, day: Int, later: Int) {
+  require later == day + tray.egg_count()
+  claim egg_on(tray, day) == egg_on(tray, later)
+}

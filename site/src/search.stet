@@ -72,6 +72,7 @@ pub type Packer { pub readonly kit: Kit, spots: List<List<Spot>> }
   claim every i, lid in @kit.lids { are_all_spots(@spots[i], @kit.tray, lid.shape) }
 
 pub fn Packer.new(kit: Kit) -> Packer {
+  claim terminates
   claim result.kit == kit
 
   Packer { kit, spots: kit.lids.map(lid => spots_for(kit.tray, lid.shape)) }
@@ -79,6 +80,8 @@ pub fn Packer.new(kit: Kit) -> Packer {
 
 // Returns a pose for each lid, or none if there's no way to leave out this egg.
 pub fn Packer.pack(self, spare: Cell) -> List<Pose>? {
+  claim terminates
+  claim never panics except ["deep recursion"]
   claim if result is some(poses) { is_packing(@kit, spare, poses) }
   claim if result is none {
     every poses: List<Pose> { not is_packing(@kit, spare, poses) }
@@ -128,6 +131,7 @@ spec fn is_dead_end(
 // Some lid has to cover the first bare egg, so this tries each one there in every way that fits.
 fn Packer.finish(self, bare: EggSet, in_hand: [Bool]) -> List<Pose>? {
   require in_hand.size == @kit.lids.size
+  decreases (in_hand.count(held => held), 1)
   claim if result is some(poses) { finishes(@kit, bare, in_hand, poses) }
   claim if result is none {
     every poses: List<Pose> { not finishes(@kit, bare, in_hand, poses) }
@@ -158,6 +162,7 @@ fn Packer.finish(self, bare: EggSet, in_hand: [Bool]) -> List<Pose>? {
 // Looks for a way to finish in which this lid is the one over `egg`.
 fn Packer.finish_with(self, lid: Int, egg: Cell, bare: EggSet, in_hand: [Bool]) -> List<Pose>? {
   require 0 <= lid < in_hand.size and in_hand.size == @kit.lids.size and in_hand[lid]
+  decreases (in_hand.count(held => held), 0)
   claim if result is some(poses) { finishes(@kit, bare, in_hand, poses) }
   claim if result is none {
     every poses: List<Pose> {

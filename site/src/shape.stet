@@ -34,6 +34,8 @@ pub fn Shape.around(start: Cell, cells: [Cell]) -> Shape {
 
   var shape = Shape { cells: [start] }
   loop {
+    decreases cells.count(cell => not shape.cells.has(cell))
+
     next = cells.first_where(cell => shape.can_grow_to(cell)) else return shape
     shape.cells.push(next)
   }

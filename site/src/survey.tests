@@ -16,3 +16,14 @@ test "a verdict doesn't carry over to other lids" {
   survey.decide(at(0, 0))
   expect survey.verdict(kit_of(:dozen, "A.AA-AAAA-AAAA"), at(0, 0)) is :undecided
 }
+
+test "a set has won only once its last egg is green" {
+  kit = kit_of(:dozen, "AAAA-A.BB-ABBB")
+  var survey = Survey(kit)
+  for egg in kit.tray.eggs() {
+    expect not survey.is_won(kit)
+    survey.decide(egg)
+  }
+
+  expect survey.is_won(kit) and not survey.is_won(kit_of(:dozen, ".AAA-AAAA-AAAA"))
+}

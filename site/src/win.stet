@@ -18,6 +18,7 @@ pub fn Win.of(card: Card) -> Win? {
 
 // Anyone can write an address or change what's saved, so a spelling is always searched again.
 pub fn Win.read(tray: Tray, spelling: Str) -> Win? {
+  claim terminates
   claim if result is some(win) { win.card.tray == tray }
 
   Win.of(try Card.read(tray, spelling))
