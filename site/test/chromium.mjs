@@ -1,0 +1,169 @@
+// Opens the built site in Chromium, for the checks that a page test can't make: what color a pixel
+// is, and whether the browser was asked to print.
+import { spawn } from "node:child_process";
+import { once } from "node:events";
+import { mkdtemp, readFile, rm } from "node:fs/promises";
+import { createServer } from "node:http";
+import { tmpdir } from "node:os";
+import { extname, join } from "node:path";
+import { setTimeout as sleep } from "node:timers/promises";
+import { inflateSync } from "node:zlib";
+
+const patienceMs = 60_000;
+const pixelRatio = 2;
+const contentTypes = { ".html": "text/html", ".js": "text/javascript", ".css": "text/css", ".svg": "image/svg+xml" };
+
+// Calls `check` with a tab, and then stops the browser and the server.
+export async function withTab(check) {
+  const server = await serve(process.env.SITE);
+  const profile = await mkdtemp(join(tmpdir(), "eggs-"));
+
+  // It loads only this site, and its sandbox can't start in a container.
+  const chromium = spawn(
+    process.env.CHROME_PATH ?? process.env.CHROME ?? "chromium",
+    ["--headless", "--no-sandbox", "--disable-background-networking", "--force-color-profile=srgb",
+      "--hide-scrollbars", "--remote-debugging-pipe", `--user-data-dir=${profile}`],
+    { stdio: ["ignore", "ignore", "ignore", "pipe", "pipe"] },
+  );
+  const closed = once(chromium, "close");
+  const send = connect(chromium);
+
+  try {
+    const { targetId } = await send("Target.createTarget", { url: "about:blank" });
+    const { sessionId } = await send("Target.attachToTarget", { targetId, flatten: true });
+    const tab = new Tab((method, params) => send(method, params, sessionId), server.address().port);
+    await tab.resize(1280);
+    await check(tab);
+  } finally {
+    await send("Browser.close").catch(() => chromium.kill());
+    await closed;
+    server.close();
+    await rm(profile, { recursive: true, force: true, maxRetries: 5 });
+  }
+}
+
+async function serve(folder) {
+  const server = createServer(async (request, response) => {
+    const { pathname } = new URL(request.url, "http://127.0.0.1");
+    const file = join(folder, pathname === "/" ? "index.html" : pathname);
+    const body = await readFile(file).catch(() => null);
+    response.writeHead(body ? 200 : 404, { "content-type": contentTypes[extname(file)] ?? "text/plain" });
+    response.end(body);
+  });
+
+  await once(server.listen(0, "127.0.0.1"), "listening");
+  return server;
+}
+
+// Chromium's DevTools protocol is JSON messages, each ended by a zero byte.
+function connect(chromium) {
+  const waiting = new Map();
+  let lastId = 0, unread = "";
+  chromium.stdio[4].setEncoding("utf8").on("data", text => {
+    const messages = (unread + text).split("\0");
+    unread = messages.pop();
+    for (const message of messages.map(JSON.parse)) waiting.get(message.id)?.(message);
+  });
+
+  return (method, params, sessionId) => new Promise((resolve, reject) => {
+    setTimeout(() => reject(new Error(`Chromium didn't answer ${method}`)), patienceMs).unref();
+    waiting.set(++lastId, ({ result, error }) => error ? reject(new Error(error.message)) : resolve(result));
+    chromium.stdio[3].write(JSON.stringify({ id: lastId, method, params, sessionId }) + "\0");
+  });
+}
+
+class Tab {
+  constructor(send, port) {
+    this.send = send;
+    this.port = port;
+  }
+
+  // The window is tall enough that nothing has to be scrolled to.
+  resize(width) {
+    return this.send("Emulation.setDeviceMetricsOverride", { width, height: 2000, deviceScaleFactor: pixelRatio, mobile: false });
+  }
+
+  setMedia(media, scheme) {
+    return this.send("Emulation.setEmulatedMedia", { media, features: [{ name: "prefers-color-scheme", value: scheme }] });
+  }
+
+  async visit(address) {
+    await this.send("Page.navigate", { url: `http://127.0.0.1:${this.port}${address}` });
+    await this.waitForText("Always One Egg Over");
+  }
+
+  // Runs a function in the page. Its arguments and its result have to be plain data.
+  async run(code, ...args) {
+    const { result, exceptionDetails } = await this.send("Runtime.evaluate", {
+      expression: `(${code})(...${JSON.stringify(args)})`, awaitPromise: true, returnByValue: true,
+    });
+    if (exceptionDetails) throw new Error(result.description);
+    return result.value;
+  }
+
+  async waitForText(text) {
+    const deadline = Date.now() + patienceMs;
+    while (!await this.run(text => document.body?.innerText.includes(text), text)) {
+      if (Date.now() > deadline) throw new Error(`The page never said "${text}"`);
+      await sleep(20);
+    }
+  }
+
+  async clickAt(x, y) {
+    for (const type of ["mouseMoved", "mousePressed", "mouseReleased"]) {
+      await this.send("Input.dispatchMouseEvent", { type, x, y, button: "left", clickCount: 1 });
+    }
+  }
+
+  async click(label) {
+    const box = await this.run(label => {
+      const controls = [...document.querySelectorAll("button, label, a")];
+      const control = controls.find(it => (it.ariaLabel ?? it.innerText.trim()) === label);
+      return control.getBoundingClientRect().toJSON();
+    }, label);
+    await this.clickAt(box.x + box.width / 2, box.y + box.height / 2);
+  }
+
+  // Waits for everything to stop moving, and returns a function from a point to its [r, g, b].
+  async screenshot() {
+    await this.run(async () => {
+      do await new Promise(requestAnimationFrame);
+      while (document.getAnimations().some(animation => animation.playState === "running"));
+    });
+    const { data } = await this.send("Page.captureScreenshot", { optimizeForSpeed: true });
+    const pixelAt = decodePng(Buffer.from(data, "base64"));
+    return (x, y) => pixelAt(Math.floor(x * pixelRatio), Math.floor(y * pixelRatio));
+  }
+}
+
+// This reads only what Chromium writes: 8 bits a channel, RGB or RGBA, and not interlaced.
+function decodePng(png) {
+  const [width, height] = [png.readUInt32BE(16), png.readUInt32BE(20)];
+  const channels = png[25] === 6 ? 4 : 3, stride = width * channels + 1, chunks = [];
+  for (let at = 8; at < png.length; at += png.readUInt32BE(at) + 12) {
+    if (png.toString("ascii", at + 4, at + 8) === "IDAT") chunks.push(png.subarray(at + 8, at + 8 + png.readUInt32BE(at)));
+  }
+
+  const bytes = inflateSync(Buffer.concat(chunks));
+  for (let y = 0; y < height; y++) {
+    const filter = bytes[y * stride];
+    for (let x = 1, at = y * stride + 1; x < stride; x++, at++) {
+      const left = x > channels ? bytes[at - channels] : 0, up = y > 0 ? bytes[at - stride] : 0;
+      bytes[at] += predict(filter, left, up, x > channels && y > 0 ? bytes[at - stride - channels] : 0);
+    }
+  }
+
+  return (x, y) => [...bytes.subarray(y * stride + 1 + x * channels).subarray(0, 3)];
+}
+
+function predict(filter, left, up, corner) {
+  switch (filter) {
+    case 0: return 0;
+    case 1: return left;
+    case 2: return up;
+    case 3: return (left + up) >> 1;
+  }
+
+  const distance = value => Math.abs(left + up - corner - value);
+  return [left, up, corner].reduce((best, value) => distance(value) < distance(best) ? value : best);
+}

@@ -1,0 +1,40 @@
+#!/usr/bin/env node
+// The eggs are painted the colors that their verdicts call for, in the light and in the dark.
+import assert from "node:assert/strict";
+import { withTab } from "./chromium.mjs";
+import { colorName, findPictures } from "./pictures.mjs";
+
+// Each entry's swatch is at the start of its line.
+async function legend(tab) {
+  const colorAt = await tab.screenshot();
+  const entries = await tab.run(() => [...document.querySelectorAll(".legend li")].map(
+    entry => ({ text: entry.innerText, ...entry.getBoundingClientRect().toJSON() }),
+  ));
+  return entries.map(({ text, x, y, height }) => `${text}: ${colorName(colorAt(x + 5, y + height / 2))}`);
+}
+
+await withTab(async tab => {
+  for (const scheme of ["light", "dark"]) {
+    await tab.setMedia("screen", scheme);
+    await tab.visit("/");
+    await tab.waitForText("10 of 12 eggs can be left out");
+    let [board, packing] = await findPictures(tab, "#verdict-board, #packing-board");
+    assert.equal(board.verdicts(), "oooo-xoox-oooo");
+    assert.equal(packing.verdict(0, 0), "o");
+    assert.deepEqual(await legend(tab), ["Can be left out: green", "Can't: red", "Undecided: pale"]);
+
+    // Beside a red egg there's no packing, and no other egg there has a color.
+    await tab.clickAt(...board.point(1, 0));
+    await tab.waitForText("No way to pack");
+    [board, packing] = await findPictures(tab, "#verdict-board, #packing-board");
+    assert.equal(board.verdicts(), "oooo-xoox-oooo");
+    assert.deepEqual([packing.verdict(1, 0), packing.verdict(1, 3)], ["x", "?"]);
+
+    await tab.click("Clear");
+    await tab.waitForText("Every egg is undecided");
+    [board] = await findPictures(tab, "#verdict-board");
+    assert.equal(board.verdicts(), "????-????-????");
+    await tab.click("Undo");
+    await tab.waitForText("10 of 12 eggs can be left out");
+  }
+});
