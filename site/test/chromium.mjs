@@ -32,7 +32,7 @@ export async function withTab(check) {
     const { targetId } = await send("Target.createTarget", { url: "about:blank" });
     const { sessionId } = await send("Target.attachToTarget", { targetId, flatten: true });
     const tab = new Tab((method, params) => send(method, params, sessionId), server.address().port);
-    await tab.resize(1280);
+    await tab.resize(1280, 1100);
     await check(tab);
   } finally {
     await send("Browser.close").catch(() => chromium.kill());
@@ -78,9 +78,9 @@ class Tab {
     this.port = port;
   }
 
-  // The window is tall enough that nothing has to be scrolled to.
-  resize(width) {
-    return this.send("Emulation.setDeviceMetricsOverride", { width, height: 2000, deviceScaleFactor: pixelRatio, mobile: false });
+  // Only what fits in the window can be clicked or read.
+  resize(width, height) {
+    return this.send("Emulation.setDeviceMetricsOverride", { width, height, deviceScaleFactor: pixelRatio, mobile: false });
   }
 
   setMedia(media, scheme) {
@@ -153,7 +153,10 @@ function decodePng(png) {
     }
   }
 
-  return (x, y) => [...bytes.subarray(y * stride + 1 + x * channels).subarray(0, 3)];
+  return (x, y) => {
+    if (!(0 <= x && x < width && 0 <= y && y < height)) throw new Error(`(${x}, ${y}) is outside the window`);
+    return [...bytes.subarray(y * stride + 1 + x * channels).subarray(0, 3)];
+  };
 }
 
 function predict(filter, left, up, corner) {

@@ -1,4 +1,5 @@
 // Reads the page's pictures back from a screenshot, in the spellings that the page tests use.
+import assert from "node:assert/strict";
 
 // Finds each picture that a selector matches. A cell is 100 wide, and (0, 0) is the middle of the
 // tray's first cup, or of the top left cell if there's no tray.
@@ -57,4 +58,48 @@ class Picture {
   }
 
   verdicts() { return this.spell((row, column) => this.verdict(row, column)); }
+
+  // The letter of the lid whose color shows at a point, or a dot if none does.
+  lidAt(...place) {
+    const color = this.color(...place);
+    return this.lids.find(lid => lid.color.every((part, i) => Math.abs(part - color[i]) <= 8))?.letter ?? ".";
+  }
+
+  // Spells which lid is painted over each egg, looking between its bump and its edge. A ? is an egg
+  // that's only partly covered, and a ! is one whose lid has a gap or a join where it shouldn't.
+  painted() {
+    const over = (row, column) => {
+      const sides = [[36, 0], [-36, 0], [0, 36], [0, -36]].map(spot => this.lidAt(row, column, ...spot));
+      return new Set(sides).size === 1 ? sides[0] : "?";
+    };
+
+    return this.spell((row, column) => {
+      const own = over(row, column);
+      const joins = [[0, 1], [1, 0], [0, -1], [-1, 0]].every(([down, across]) => {
+        const isInPicture = 0 <= row + down && row + down < this.rows && 0 <= column + across && column + across < this.columns;
+        const expected = isInPicture && over(row + down, column + across) === own ? own : ".";
+        return this.lidAt(row, column, across * 50, down * 50) === expected;
+      });
+      return joins ? own : "!";
+    });
+  }
+}
+
+// The same text for any two shapes of which one can be turned, flipped and slid onto the other.
+export function shapeOf(spelling, letter) {
+  let cells = spelling.split("-").flatMap((line, row) => [...line].flatMap((own, column) => own === letter ? [[row, column]] : []));
+  const ways = Array.from({ length: 8 }, (_, i) => {
+    cells = cells.map(([row, column]) => i === 4 ? [row, -column] : [column, -row]);
+    const [top, left] = [0, 1].map(axis => Math.min(...cells.map(cell => cell[axis])));
+    return cells.map(([row, column]) => `${row - top},${column - left}`).sort().join(" ");
+  });
+  return ways.sort()[0];
+}
+
+// The picture shows the very lids that were cut, over every egg but one.
+export function assertPacking(painted, cut, row, column) {
+  const message = `${painted} isn't ${cut} packed round row ${row}, column ${column}`;
+  assert.equal(painted.split("-")[row][column], ".", message);
+  assert.equal([...painted].sort().join(""), [...cut].sort().join(""), message);
+  for (const letter of new Set(cut.match(/\w/g))) assert.equal(shapeOf(painted, letter), shapeOf(cut, letter), message);
 }

@@ -1,0 +1,41 @@
+#!/usr/bin/env node
+// On the screen, each lid is painted over just the eggs that it covers, however it's turned.
+import assert from "node:assert/strict";
+import { withTab } from "./chromium.mjs";
+import { assertPacking, findPictures } from "./pictures.mjs";
+
+// None of these lids is its own mirror image, so one that's drawn flipped shows.
+const winner = "ECCCCC-ECCDDD-E.ABBD-EAABBD-EAAABD";
+const withHole = "AAAA-A.AB-AAAB-BBBB";
+
+async function painted(tab, selector) { return (await findPictures(tab, selector))[0].painted(); }
+
+async function openDraft(tab, tray, spelling) {
+  await tab.visit("/");
+  const saved = JSON.stringify({ open_tray: tray, drafts: { [tray]: spelling } });
+  await tab.run(saved => localStorage.setItem("one-egg-over", saved), saved);
+  await tab.visit("/");
+}
+
+await withTab(async tab => {
+  await openDraft(tab, "square", withHole);
+  assert.equal(await painted(tab, "#cutting-board"), withHole);
+
+  await openDraft(tab, "flat", winner);
+  await tab.waitForText("All 30 eggs can be left out!");
+  const [cutting, eggs] = await findPictures(tab, "#cutting-board, #verdict-board");
+  assert.equal(cutting.painted(), winner);
+  for (const [row, column] of [[0, 0], [1, 4], [4, 2]]) {
+    await tab.clickAt(...eggs.point(row, column));
+    await tab.waitForText(`This leaves out the egg in row ${row + 1}, column ${column + 1}.`);
+    assertPacking(await painted(tab, "#packing-board"), winner, row, column);
+  }
+
+  await tab.click("Play or print it");
+  await tab.waitForText("Today's egg");
+  await tab.click("Show me how");
+  await tab.waitForText("Packed, with just the right egg over!");
+  const label = await tab.run(() => document.querySelector("#play-table").ariaLabel);
+  const [row, column] = label.match(/\d+/g).map(number => number - 1);
+  assertPacking(await painted(tab, "#play-table"), winner, row, column);
+});
