@@ -1,7 +1,7 @@
 import test_tabs { BrowserTab, css, open_tab }
 import ./grid { Cell }
 import ./helpers { at }
-import ./screen { drag_through, drawn_cells, drawn_lids, egg_at }
+import ./screen { drag_through, drawn_cells, drawn_lids, egg_at, point }
 
 with test_tabs
 
@@ -87,4 +87,24 @@ test "a look at the sheet doesn't disturb the lids" {
   tab.click("On paper")
   tab.click("On screen")
   expect drawn(tab) == "AAAA-....-...."
+}
+
+test "the day before has the egg that was seven earlier" {
+  tab = open_tab(link)
+  tab.click("Day before")
+  expect tab.is_visible("The egg for Feb 28")
+  expect tab.is_visible(css("{table} {egg_at(at(0, 3))}.wanted")) and tab.count(css(".wanted")) == 1
+}
+
+test "keys don't move a lid that's being dragged, and Escape puts it back" {
+  tab = open_tab(link)
+  start = first_cell(tab, "A")
+  point(tab, table, start.plus(at(1, 2)))
+  tab.pointer_down()
+  point(tab, table, at(1, 2))
+  tab.press("down")
+  expect drawn(tab) == "AAAA-....-...."
+  tab.press("escape")
+  tab.pointer_up()
+  expect drawn_cells(tab, table, "A") == List.filled_by(4, i => start.plus(at(0, i)))
 }

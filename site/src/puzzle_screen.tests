@@ -44,6 +44,7 @@ test "the sheet has a different day on each egg, starting today" {
   tab.click("On paper")
   expect calendar(tab, ".day").join(" ") == "3 10 5 12 7 2 9 4 11 6 1 8"
   expect calendar(tab, ".date")[..3] == ["Mar 3", "Mar 10", "Mar 5"]
+  expect tab.has_text(css(".sheet"), "After day 12, begin again.")
 }
 
 test "today is the reader's own, and moves on at midnight" {

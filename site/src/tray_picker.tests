@@ -86,3 +86,20 @@ test "each tray tells the player its own minimum" {
     expect tab.texts(css(".cutting strong")) == ["Each lid covers at least {minimum}."]
   }
 }
+
+test "two tabs that search at the same time both keep their wins" {
+  first = open_blank_tab()
+  first.store(
+    :local,
+    "one-egg-over",
+    `{"drafts":{"dozen":"AAAA-A.BB-ABBB","square":"AAAA-A.BB-ABBB-ABBB"}}`,
+  )
+  first.visit("/")
+  second = open_tab("/")
+  second.click("Square")
+  expect record(first) == "12 eggs"
+  wait(1s)
+  for tab in [first, second] {
+    expect tab.texts(css("#record-dozen, #record-square")) == ["Won with 2 lids", "Won with 2 lids"]
+  }
+}

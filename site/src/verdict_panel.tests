@@ -1,6 +1,6 @@
 import test_tabs { BrowserTab, css, wait }
 import ./helpers { at }
-import ./screen { cut, drawn_verdicts, open_searched }
+import ./screen { cut, cut_winner, drawn_verdicts, open_searched, point }
 
 with test_tabs
 
@@ -34,4 +34,36 @@ test "a search that's overtaken by a change starts over with the new lids" {
   expect drawn_verdicts(tab, :dozen) == "????-????-????"
   wait(1s)
   expect drawn_verdicts(tab, :dozen) == "xxxx-xoox-xxxx"
+}
+
+test "the colors go as soon as a stroke changes the lids, before it's let go" {
+  tab = open_searched()
+  cut_winner(tab)
+  expect status(tab) == "All 12 eggs can be left out!" and tab.is_visible("Play or print it")
+  point(tab, "#cutting-board", at(2, 0))
+  tab.pointer_down()
+  point(tab, "#cutting-board", at(2, 1))
+  expect drawn_verdicts(tab, :dozen) == "????-????-????" and not tab.is_visible("Play or print it")
+  expect tab.count(css("#packing-board .lid")) == 0
+}
+
+test "each arrow points at the next egg, unless it's off the tray or part of a shortcut" {
+  tab = open_searched()
+  tab.focus("Eggs to point at")
+  for key in ["left", "down", "down", "right", "right", "right", "up", "left", "ctrl+left"] {
+    tab.press(key)
+  }
+
+  expect tab.texts(css("#packing-status")) == ["This leaves out the egg in row 2, column 3."]
+}
+
+test "a search that's cut short by another tray colors nothing there, and records no win" {
+  tab = open_searched()
+  cut(tab, [at(2, 1), at(2, 0)])
+  wait(110ms)
+  expect drawn_verdicts(tab, :dozen) == "oooo-o???-????" and not tab.is_visible("Play or print it")
+  tab.click("Square")
+  wait(1s)
+  expect drawn_verdicts(tab, :square) == "????-????-????-????"
+  expect tab.texts(css("#record-dozen, #record-square")) == ["12 eggs", "16 eggs"]
 }
