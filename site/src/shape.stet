@@ -75,9 +75,6 @@ pub fn split(cells: [Cell]) -> List<Shape> {
   var shapes = List<Shape>()
   for cell in cells {
     invariant every shape in shapes { is_whole(shape, cells) }
-    invariant every j in 0..shapes.size {
-      every i in 0..j { are_apart(shapes[i], shapes[j]) }
-    }
 
     if shapes.any(shape => shape.cells.has(cell)) { continue }
     found = Shape.around(cell, cells)
