@@ -20,6 +20,21 @@ fn status(tab: BrowserTab) -> Text { tab.texts(css("#play-status"))[0] }
 
 fn first_cell(tab: BrowserTab, letter: Str) -> Cell { drawn_cells(tab, table, letter)[0] }
 
+fn looks_packed(tab: BrowserTab) -> Bool { tab.count(css(".play-table.packed")) == 1 }
+
+test "only today's egg has a star, and it looks packed only while it is" {
+  tab = open_tab(link)
+  expect tab.count(css(".badge-star")) == 1 and tab.count(css(".wanted .badge-star")) == 1
+  expect not looks_packed(tab)
+  tab.click("Show me how")
+  expect looks_packed(tab)
+  tab.click("Day after")
+  expect not looks_packed(tab)
+  tab.click("Day before")
+  tab.press_in(css(table), "up")
+  expect status(tab) == "Some lids overlap." and not looks_packed(tab)
+}
+
 test "today's egg is packed by dragging and tapping" {
   tab = open_tab(link)
   expect tab.is_visible(css("{table} {egg_at(at(2, 2))}.wanted")) and tab.count(css(".wanted")) == 1

@@ -33,6 +33,7 @@ export async function withTab(check) {
     const { sessionId } = await send("Target.attachToTarget", { targetId, flatten: true });
     const tab = new Tab((method, params) => send(method, params, sessionId), server.address().port);
     await tab.resize(1280, 1100);
+    await tab.fixDate();
     await check(tab);
   } finally {
     await send("Browser.close").catch(() => chromium.kill());
@@ -81,6 +82,15 @@ class Tab {
   // Only what fits in the window can be clicked or read.
   resize(width, height) {
     return this.send("Emulation.setDeviceMetricsOverride", { width, height, deviceScaleFactor: pixelRatio, mobile: false });
+  }
+
+  // It's always 2027-03-01, as in the page tests, so that the day's egg is always the same one.
+  async fixDate() {
+    await this.send("Page.enable");
+    await this.send("Emulation.setTimezoneOverride", { timezoneId: "UTC" });
+    await this.send("Page.addScriptToEvaluateOnNewDocument", {
+      source: `Date.now = () => Date.parse("2027-03-01T09:00Z") + Math.floor(performance.now())`,
+    });
   }
 
   setMedia(media, scheme) {

@@ -36,5 +36,16 @@ await withTab(async tab => {
     assert.equal(board.verdicts(), "????-????-????");
     await tab.click("Undo");
     await tab.waitForText("10 of 12 eggs can be left out");
+
+    // In a puzzle the day's egg stands out, but it isn't green until the lids are round it.
+    await tab.visit("/?lids=AAAA-A.BB-ABBB&tray=dozen");
+    await tab.waitForText("Cover every egg but the starred one.");
+    let [table] = await findPictures(tab, "#play-table");
+    assert.doesNotMatch(table.shell(2, 2), /green|red|pale/);
+    assert.equal(table.verdicts().match(/\?/g).length, 11);
+    await tab.click("Show me how");
+    await tab.waitForText("Packed, with just the right egg over!");
+    [table] = await findPictures(tab, "#play-table");
+    assert.equal(table.shell(2, 2), "green");
   }
 });

@@ -35,7 +35,7 @@ await withTab(async tab => {
   await tab.waitForText("Today's egg");
   await tab.click("Show me how");
   await tab.waitForText("Packed, with just the right egg over!");
-  const label = await tab.run(() => document.querySelector("#play-table").ariaLabel);
-  const [row, column] = label.match(/\d+/g).map(number => number - 1);
-  assertPacking(await painted(tab, "#play-table"), winner, row, column);
+
+  // It's day 20,878, and 20,878 * 7 leaves 16 over 30.
+  assertPacking(await painted(tab, "#play-table"), winner, 2, 4);
 });

@@ -49,9 +49,12 @@ class Picture {
     return Array.from({ length: this.rows }, (_, row) => line(row)).join("-");
   }
 
+  shell(row, column) { return colorName(this.color(row, column, 8, -18)); }
+
   // An o is a green egg with a tick, an x is a red one with a cross, and a ? is a pale one.
   verdict(row, column) {
-    const [shell, tick, cross] = [[8, -18], [-11, 7], [-8, -2]].map(spot => colorName(this.color(row, column, ...spot)));
+    const shell = this.shell(row, column);
+    const [tick, cross] = [[-11, 7], [-8, -2]].map(spot => colorName(this.color(row, column, ...spot)));
     const look = `${shell} ${tick} ${cross}`;
     if (shell === "pale") return "?";
     return { "green pale green": "o", "red red pale": "x" }[look] ?? `(${look})`;
