@@ -72,6 +72,23 @@ view Media(puzzle: Puzzle) {
     }
   }
 
+  // That can be a minute behind, so the browser's own Print brings the date up to date too.
+  task date_the_sheet {
+    loop {
+      await Window.wait_for(["beforeprint"])
+      @day = today()
+    }
+  }
+
+  // Nothing is redrawn during a print that the page starts, so the date has to be drawn first.
+  action print_sheet() {
+    skip if running
+
+    @day = today()
+    _ = await Window.next_frame()
+    Window.print()
+  }
+
   <tabs.Tabs
     id="media"
     aria-label="Ways to play"
@@ -83,16 +100,18 @@ view Media(puzzle: Puzzle) {
   </tabs.Tabs>
   <tabs.Panel id="media" class="showing-{@medium.name}">
     <div class="on-screen"><Play puzzle={puzzle} today={@day}/></div>
-    <div class="on-paper"><Printing puzzle={puzzle} first_day={@day}/></div>
+    <div class="on-paper">
+      <Printing puzzle={puzzle} first_day={@day} on.print={print_sheet()}/>
+    </div>
   </tabs.Panel>
 }
 
-view Printing(puzzle: Puzzle, first_day: Date) {
+view Printing(puzzle: Puzzle, first_day: Date, on.print) {
   var has_answers = false
 
   <div class="row print-controls">
     <label><input type="checkbox" checked={edit @has_answers}/>"Add a page of answers"</label>
-    <button class="primary" on.click={Window.print()}><Icon name={icons.printer}/>"Print"</button>
+    <button class="primary" on.click={on.print()}><Icon name={icons.printer}/>"Print"</button>
   </div>
   <PuzzleSheet puzzle={puzzle} first_day={first_day} has_answers={@has_answers}/>
 }

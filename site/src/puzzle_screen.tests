@@ -59,6 +59,18 @@ test "today is the reader's own, and moves on at midnight" {
   expect calendar(tab, ".date")[10] == "Mar 1" and calendar(tab, ".day")[10] == "1"
 }
 
+test "a sheet that's printed just after midnight starts on the new day" {
+  tab = open_blank_tab()
+  tab.set_time_zone("Pacific/Honolulu")
+  wait(59m + 45s)
+  tab.visit(link)
+  tab.click("On paper")
+  expect calendar(tab, ".date")[3] == "Feb 28"
+  wait(30s)
+  tab.set_printing(true)
+  expect calendar(tab, ".date")[10] == "Mar 1" and calendar(tab, ".day")[10] == "1"
+}
+
 test "on paper there's only the sheet, with the lids at the tray's scale" {
   tab = open_tab(link)
   tab.resize(390, 800)

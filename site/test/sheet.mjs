@@ -1,5 +1,5 @@
 #!/usr/bin/env node
-// The Print button prints, and the sheet has lids that fit its tray and answers that are true.
+// Printing gives today's sheet, which has lids that fit its tray and answers that are true.
 import assert from "node:assert/strict";
 import { withTab } from "./chromium.mjs";
 import { assertPacking, findPictures, shapeOf } from "./pictures.mjs";
@@ -9,19 +9,26 @@ const winner = "ECCCCC-ECCDDD-E.ABBD-EAABBD-EAAABD";
 const pixelsInMm = 96 / 25.4;
 const a4InsideMargins = Math.floor((210 - 2 * 14) * pixelsInMm);
 
+// Leaves the tab open for a day, and has it note the sheet's first date when the event next comes.
+function watchTomorrow(tab, event) {
+  return tab.run(event => {
+    const now = Date.now;
+    Date.now = () => now() + 24 * 60 * 60 * 1000;
+    window.printed = new Promise(resolve => {
+      addEventListener(event, () => resolve(document.querySelector("figcaption").textContent));
+      setTimeout(resolve, 30_000, "nothing was printed");
+    });
+  }, event);
+}
+
+function printedFirstDay(tab) { return tab.run(() => window.printed); }
+
 await withTab(async tab => {
   await tab.visit(`/?lids=${winner}&tray=flat`);
   await tab.click("On paper");
   await tab.waitForText("Add a page of answers");
   await tab.click("Add a page of answers");
   await tab.waitForText("Day 30");
-
-  await tab.run(() => {
-    window.printings = 0;
-    addEventListener("beforeprint", () => window.printings++);
-  });
-  await tab.click("Print");
-  assert.equal(await tab.run(() => window.printings), 1, "Print didn't have the browser print");
 
   await tab.setMedia("print", "dark");
   await tab.resize(a4InsideMargins, 1000);
@@ -47,4 +54,14 @@ await withTab(async tab => {
     const [row, column] = [y + height / 2 - tray.y, x + width / 2 - tray.x].map(offset => Math.round(offset / tray.scale / 100));
     assertPacking(answers[number - 1].painted(), winner, row, column);
   }
+
+  await tab.setMedia("", "light");
+  await watchTomorrow(tab, "afterprint");
+  await tab.send("Page.printToPDF", { pageRanges: "1" });
+  assert.equal(await printedFirstDay(tab), "Day 1, Mar 2");
+
+  // With no screen, a print that the page starts never ends. So it comes last, and is seen as it begins.
+  await watchTomorrow(tab, "beforeprint");
+  await tab.click("Print");
+  assert.equal(await printedFirstDay(tab), "Day 1, Mar 3");
 });
