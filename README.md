@@ -13,10 +13,10 @@ your one set of lids has to be repacked to cover all the others.
 There are six trays, of 12 to 30 eggs. Each has a star for winning with few lids, and hints. Your
 cuts are kept in the browser.
 
-    stet run --watch    # serves it at http://127.0.0.1:8080
-    stet prove          # proves the claims
-    stet test           # runs the tests, most of the page's in Chromium
-    stet release        # writes the site to site/dist, to be served at the top of a site
+    stet run --watch        # serves it at http://127.0.0.1:8080
+    stet prove              # proves the claims
+    stet test --scripts     # runs the tests, and the scripts that check pixels and printing
+    stet release --scripts  # writes the site to site/dist, to be served at the top of a site
 
 It's written in Stet, whose pages are experimental. It has only been tried in Chromium.
 
@@ -26,7 +26,8 @@ It's written in Stet, whose pages are experimental. It has only been tried in Ch
 - It turns red only after a finished search. Otherwise it's undecided, as every egg is again the
   moment that the lids change.
 - Every lid is connected and meets its tray's minimum size, and together the lids are one egg short.
-- Only a set that can leave out every egg becomes a puzzle. A shared link is searched again.
+- Only a set that can leave out every egg becomes a puzzle, or counts as a win. A shared link and a
+  saved best are searched again.
 
 The brief left these open, so they were decided here.
 
@@ -50,23 +51,52 @@ The brief left these open, so they were decided here.
 These hold for any lids on any of the six trays, whenever the call returns. `is_packing`, in
 packing.stet, is the definition of a packing that they share.
 
+- The pieces that are searched are just those on the card. Each covered egg is in exactly one, no
+  bare egg is in any, and a piece takes in every egg beside it that has its letter (card.stet).
+  Every piece is connected (shape.stet).
+- A set is accepted exactly when each lid meets the minimum and their areas are one short of the
+  tray (kit.stet, card.stet).
 - A green verdict holds a true packing of the lids that it was asked about (survey.stet).
 - A red verdict means that no packing exists, however the lids are turned, flipped or placed. An
   egg that has been searched is always one or the other (search.stet, survey.stet).
-- A set is accepted exactly when each lid meets the minimum and their areas are one short of the
-  tray (kit.stet). Every piece is connected (shape.stet).
+- The search ends, and so does the reading of a link or a saved best (search.stet, win.stet).
+- A set has won exactly when every egg's verdict is green (survey.stet).
 - A set becomes a puzzle exactly when every egg can be left out. Each day's answer is a true
-  packing for that day's egg, and no egg comes twice within a round of days (puzzle.stet).
-- The check on a packing that's made by hand passes every true one, and no other (packing.stet).
+  packing for that day's egg. No egg comes twice within a round of days, and each round is like
+  the last (puzzle.stet).
+- Only a cut whose own pieces make a puzzle can be saved as a best, or read back as one. Saving it
+  replaces that tray's best, unless that one wins with fewer lids, and changes no other tray's
+  (win.stet, notebook.stet).
+- A try by hand counts as packed exactly when it's a true packing, and no move changes or loses a
+  lid (packing.stet, attempt.stet).
+
+The proofs start from a card, which says what letter is over each egg, and stop at the values that
+the views are given. They take the trays' numbers from tray.stet, and don't say how long a search
+takes.
+
+## What's checked as it runs
+
+- A link or a saved best may hold anything, so it's searched each time that it's read. A link that
+  doesn't win is refused. A saved best that doesn't is ignored, and the next win replaces it.
+- An index, a sum or a `require` that isn't proved safe is guarded. If one failed in a search, the
+  egg would stay undecided.
 
 ## What's only tested
 
-- That the search ends. It's also compared with a plain search, on random sets for two small trays.
-- That strokes and taps make the pieces that they should, and undo, saving and links.
-- That each tray can be won with the number of lids that earns its star. That number isn't claimed
-  to be the least possible.
-- All that's drawn. Page tests read back the eggs' colors, the lids' positions, the dates on the
-  sheet and its scale. No test presses Print, and no sheet has been tried on real paper.
+- The trays' numbers in the table above, and that each tray can be won with the number of lids that
+  earns its star. That number isn't claimed to be the least possible.
+- That taps and strokes make the card that they should, which is compared with a plain model.
+- That a card's spelling, in a link or in storage, reads back as the same card. Also undo, saving,
+  and two tabs at once.
+- That `is_packing` means what it should. The search is compared with a plain one that doesn't use
+  it, on random sets for two small trays.
+- That the views show the right values, such as the verdicts for the lids that are on the board
+  now, each tray's own best, and the dates on the sheet. Page tests read those from the markup.
+- What's painted. The scripts in site/test read Chromium's pixels for the eggs' colors and signs,
+  and for the edge of each lid on the three boards that have lids, the cutouts and the answers. They
+  do that for a few sets, and a lid's outline is also tested on random shapes.
+- That Print has the browser print, that the sheet then starts today, and that the largest tray and
+  its lids fit across A4 at one scale. No sheet has been tried on real paper.
 
 ## The code
 
@@ -75,7 +105,7 @@ It's all in site/src.
 | Files | What they have |
 |-|-|
 | grid, shape, tray, kit, packing | The definitions |
-| egg_set, search, survey, puzzle | The search, and what's concluded from it |
+| egg_set, search, survey, puzzle, win | The search, and what's concluded from it |
 | card, stroke, attempt, bounds, notebook | Cutting, packing by hand, and what's saved |
 | workshop, inspection | The state of the design screen, and the task that searches |
 | outline, drawing, words, keys | What the views share |
