@@ -1,5 +1,5 @@
 // Opens the built site in Chromium, for the checks that a page test can't make: what color a pixel
-// is, and whether the browser was asked to print.
+// is, whether the browser was asked to print, and what outlasts a crash.
 import { spawn } from "node:child_process";
 import { once } from "node:events";
 import { mkdtemp, readFile, rm } from "node:fs/promises";
@@ -13,33 +13,60 @@ const patienceMs = 60_000;
 const pixelRatio = 2;
 const contentTypes = { ".html": "text/html", ".js": "text/javascript", ".css": "text/css", ".svg": "image/svg+xml" };
 
-// Calls `check` with a tab, and then stops the browser and the server.
+// Calls `check` with a tab, and then stops the browser and the server. `check` is also given a
+// function that kills the browser without warning, starts it again, and returns the new tab.
 export async function withTab(check) {
   const server = await serve(process.env.SITE);
   const profile = await mkdtemp(join(tmpdir(), "eggs-"));
+  const { port } = server.address();
+  let browser = new Browser(profile);
 
-  // It loads only this site, and its sandbox can't start in a container.
-  const chromium = spawn(
-    process.env.CHROME_PATH ?? process.env.CHROME ?? "chromium",
-    ["--headless", "--no-sandbox", "--disable-background-networking", "--force-color-profile=srgb",
-      "--hide-scrollbars", "--remote-debugging-pipe", `--user-data-dir=${profile}`],
-    { stdio: ["ignore", "ignore", "ignore", "pipe", "pipe"] },
-  );
-  const closed = once(chromium, "close");
-  const send = connect(chromium);
+  async function crash() {
+    await browser.kill();
+    browser = new Browser(profile);
+    return browser.openTab(port);
+  }
 
   try {
-    const { targetId } = await send("Target.createTarget", { url: "about:blank" });
-    const { sessionId } = await send("Target.attachToTarget", { targetId, flatten: true });
-    const tab = new Tab((method, params) => send(method, params, sessionId), server.address().port);
-    await tab.resize(1280, 1100);
-    await tab.fixDate();
-    await check(tab);
+    await check(await browser.openTab(port), crash);
   } finally {
-    await send("Browser.close").catch(() => chromium.kill());
-    await closed;
+    await browser.close();
     server.close();
     await rm(profile, { recursive: true, force: true, maxRetries: 5 });
+  }
+}
+
+class Browser {
+  constructor(profile) {
+    // It loads only this site, and its sandbox can't start in a container. It's detached so that
+    // its processes make one group, and it still ends when its pipe closes.
+    this.chromium = spawn(
+      process.env.CHROME_PATH ?? process.env.CHROME ?? "chromium",
+      ["--headless", "--no-sandbox", "--disable-background-networking", "--force-color-profile=srgb",
+        "--hide-scrollbars", "--remote-debugging-pipe", `--user-data-dir=${profile}`],
+      { detached: true, stdio: ["ignore", "ignore", "ignore", "pipe", "pipe"] },
+    );
+    this.closed = once(this.chromium, "close");
+    this.send = connect(this.chromium);
+  }
+
+  async openTab(port) {
+    const { targetId } = await this.send("Target.createTarget", { url: "about:blank" });
+    const { sessionId } = await this.send("Target.attachToTarget", { targetId, flatten: true });
+    const tab = new Tab((method, params) => this.send(method, params, sessionId), port);
+    await tab.resize(1280, 1100);
+    await tab.fixDate();
+    return tab;
+  }
+
+  async close() {
+    await this.send("Browser.close").catch(() => this.chromium.kill());
+    await this.closed;
+  }
+
+  async kill() {
+    process.kill(-this.chromium.pid, "SIGKILL");
+    await this.closed;
   }
 }
 
@@ -119,11 +146,13 @@ class Tab {
     }
   }
 
-  async clickAt(x, y) {
-    for (const type of ["mouseMoved", "mousePressed", "mouseReleased"]) {
+  async drag(from, to) {
+    for (const [type, [x, y]] of [["mouseMoved", from], ["mousePressed", from], ["mouseMoved", to], ["mouseReleased", to]]) {
       await this.send("Input.dispatchMouseEvent", { type, x, y, button: "left", clickCount: 1 });
     }
   }
+
+  clickAt(x, y) { return this.drag([x, y], [x, y]); }
 
   async click(label) {
     const box = await this.run(label => {
