@@ -47,13 +47,13 @@ test "a win is recorded, and a near miss isn't" {
 }
 
 test "a saved best counts only if it wins when it's searched again" {
-  tab = open_blank_tab()
+  tab = open_tab("/")
   tab.store(
-    :local,
+    :unsent,
     "one-egg-over",
     `{"best_cuts":{"dozen":".AAA-AAAA-AAAA","square":"AAAA-A.BB-ABBB-ABBB","flat":"A.....-......-......-......-......"}}`,
   )
-  tab.visit("/")
+  tab.reload()
   expect tab.texts(css(".trays small"))
     == ["12 eggs", "15 eggs", "Won with 2 lids", "20 eggs", "25 eggs", "30 eggs"]
   expect tab.count(css(".trays .star")) == 1 and tab.count(css(".trays .green")) == 1
@@ -88,13 +88,13 @@ test "each tray tells the player its own minimum" {
 }
 
 test "two tabs that search at the same time both keep their wins" {
-  first = open_blank_tab()
+  first = open_tab("/")
   first.store(
-    :local,
+    :unsent,
     "one-egg-over",
     `{"drafts":{"dozen":"AAAA-A.BB-ABBB","square":"AAAA-A.BB-ABBB-ABBB"}}`,
   )
-  first.visit("/")
+  first.reload()
   second = open_tab("/")
   second.click("Square")
   expect record(first) == "12 eggs"
@@ -102,4 +102,17 @@ test "two tabs that search at the same time both keep their wins" {
   for tab in [first, second] {
     expect tab.texts(css("#record-dozen, #record-square")) == ["Won with 2 lids", "Won with 2 lids"]
   }
+}
+
+test "what an earlier version saved is carried over, and left as it was" {
+  earlier = `{"open_tray":"square","drafts":{"dozen":"AAA.-....-....","square":"AAAA-....-....-...."},"best_cuts":{"dozen":"AAAA-A.BB-ABBB"}}`
+  tab = open_blank_tab()
+  tab.store(:local, "one-egg-over", earlier)
+  tab.visit("/")
+  cut(tab, [at(3, 0), at(3, 3)])
+  tab.reload()
+  expect drawn_lids(tab, "#cutting-board", :square) == "AAAA-....-....-BBBB"
+  tab.click("Dozen")
+  expect drawn_lids(tab, "#cutting-board", :dozen) == "AAA.-....-...."
+  expect record(tab) == "Won with 2 lids" and tab.stored(:local, "one-egg-over") == earlier
 }

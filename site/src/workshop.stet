@@ -9,7 +9,15 @@ import ./stroke { Stroke }
 import ./tray { Tray }
 import ./win { Win }
 
-live saved = storage.slot("one-egg-over", Notebook(), on.outside_change: follow_other_tab())
+const storage_key = "one-egg-over"
+
+// Only :unsent outlasts a crash. What earlier versions left in :local stands in until the first
+// save.
+live earlier = storage.slot(storage_key, Notebook())
+
+live saved =
+  storage.slot(storage_key, @earlier.value, area: :unsent, on.outside_change: follow_other_tab())
+
 live notebook = @saved.value
 
 // Reading a best cut takes a search, so these don't follow the drafts, which change at each stroke.

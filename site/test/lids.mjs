@@ -10,6 +10,7 @@ const withHole = "AAAA-A.AB-AAAB-BBBB";
 
 async function painted(tab, selector) { return (await findPictures(tab, selector))[0].painted(); }
 
+// This is where earlier versions saved, which the page reads until it has saved something itself.
 async function openDraft(tab, tray, spelling) {
   await tab.visit("/");
   const saved = JSON.stringify({ open_tray: tray, drafts: { [tray]: spelling } });
