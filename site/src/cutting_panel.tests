@@ -1,4 +1,4 @@
-import test_tabs { BrowserTab, css, open_tab }
+import test_tabs { BrowserTab, css, open_tab, wait }
 import ./helpers { at }
 import ./screen { cut, drawn_lids, point }
 
@@ -103,4 +103,26 @@ test "a stroke is dropped if the screen is left while it's under way" {
   expect drawn(tab) == first_cut
   cut(tab, [at(0, 0)])
   expect drawn(tab) == ".DBB-A.BB-ACCC"
+}
+
+// It has three lids, like the winner that's one stroke from the first cut.
+const earlier_best = "AAAB-C.BB-CCCB"
+
+fn open_with_best() -> BrowserTab {
+  tab = open_tab("/")
+  tab.store(:unsent, "one-egg-over", `{"best_cuts":{"dozen":"` + earlier_best + `"}}`)
+  tab
+}
+
+test "a winning stroke that's taken back doesn't replace the best" {
+  tab = open_with_best()
+  point(tab, board, at(2, 1))
+  tab.pointer_down()
+  point(tab, board, at(2, 0))
+  wait(1s)
+  expect tab.is_visible("All 12 eggs can be left out!")
+  tab.press("escape")
+  tab.pointer_up()
+  tab.click("Back to your best")
+  expect drawn(tab) == earlier_best
 }
