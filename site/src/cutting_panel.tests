@@ -1,6 +1,7 @@
 import test_tabs { BrowserTab, css, open_tab, wait }
 import ./helpers { at }
 import ./screen { cut, drawn_lids, point }
+import ./tray { Tray }
 
 with test_tabs
 
@@ -125,4 +126,35 @@ test "a winning stroke that's taken back doesn't replace the best" {
   tab.pointer_up()
   tab.click("Back to your best")
   expect drawn(tab) == earlier_best
+}
+
+test "no stroke saves anything until it's let go, however long it's held" {
+  set_time_limit(2m)
+  tab = open_with_best()
+  saved = tab.stored(:unsent, "one-egg-over")
+  eggs = Tray.dozen.eggs()
+  for from in eggs {
+    for to in eggs.filter(egg => egg.touches(from)) {
+      point(tab, board, from)
+      tab.pointer_down()
+      point(tab, board, to)
+      wait(1s)
+      tab.press("escape")
+      tab.pointer_up()
+      expect tab.stored(:unsent, "one-egg-over") == saved
+    }
+  }
+}
+
+test "a win that's found during a stroke is saved when that's let go" {
+  tab = open_tab("/")
+  point(tab, board, at(2, 1))
+  tab.pointer_down()
+  point(tab, board, at(2, 0))
+  wait(1s)
+  tab.pointer_up()
+  tab.click("Clear")
+  tab.reload()
+  tab.click("Back to your best")
+  expect drawn(tab) == "AABB-A.BB-CCCC"
 }
