@@ -48,7 +48,7 @@ view CuttingBoard() {
 
   fn press(event: PointerEvent) {
     egg = cell_under(event, workshop.tray.columns)
-    if event.button != 0 or workshop.stroke_tip is not none or not workshop.tray.has(egg) { return }
+    if event.button != 0 or workshop.is_stroking or not workshop.tray.has(egg) { return }
     @pointer = event.id
     @cursor = egg
     workshop.start_stroke(egg)

@@ -18,8 +18,13 @@ task inspect {
     await sleep(pause)
     if edit @survey is some(survey) { survey.decide(egg) }
   }
+}
 
-  if @is_won and Win.of(workshop.card) is some(win) { workshop.save_win(win) }
+// A stroke that's under way may yet be taken back, so its win waits until it's let go.
+task record_win {
+  run while @is_won and not workshop.is_stroking
+
+  if Win.of(workshop.card) is some(win) { workshop.save_win(win) }
 }
 
 pub fn verdict(egg: Cell) -> Verdict {

@@ -32,6 +32,7 @@ var history = undo.History<Card>.new()
 pub live card = if @stroke is some(stroke) { stroke.card } else { @kept_card }
 pub live tray = @card.tray
 pub live kit = kit_on(@card)
+pub live is_stroking = @stroke is not none
 pub live stroke_tip = @stroke?.tip
 pub live can_undo = @history.can_undo()
 pub live can_redo = @history.can_redo()
