@@ -158,3 +158,15 @@ test "a win that's found during a stroke is saved when that's let go" {
   tab.click("Back to your best")
   expect drawn(tab) == "AABB-A.BB-CCCC"
 }
+
+test "on a phone that's scrolled to the end, the board stays under the finger" {
+  tab = open_tab("/")
+  tab.resize(412, 915)
+  wait(1s)
+  tab.scroll_by(css("h1"), 0.0, 2000.0)
+  start = tab.bounding_box(css(board))
+  tab.finger_down(css(board), 0.0, 200.0)
+  expect tab.bounding_box(css(board)) == start
+  tab.finger_move(css(board), 100.0, 200.0)
+  expect tab.bounding_box(css(board)) == start
+}
