@@ -1,4 +1,7 @@
-import test_tabs { css, open_blank_tab, open_tab }
+import test_tabs { BrowserTab, css, open_blank_tab, open_tab, wait }
+import ./grid { Cell }
+import ./helpers { at }
+import ./screen { drawn_cells, point }
 
 with test_tabs
 
@@ -20,4 +23,54 @@ test "every screen fits a phone" {
 test "random use breaks neither screen" {
   set_time_limit(2m)
   for address in ["/", flat_puzzle] { open_tab(address).run_random_steps(40) }
+}
+
+// Each is tall enough to show a whole board, since a test's pointer would scroll to one that isn't.
+const windows = [
+  (320, 980), (360, 980), (412, 980), (480, 980), (768, 1020), (900, 650), (1280, 600),
+]
+
+// Scrolls to the end of the page and drags slowly, expecting the board to keep still.
+fn drag_on_still_board(tab: BrowserTab, board: Str, cells: [Cell]) {
+  wait(500ms)
+  tab.scroll_by(css("h1"), 0.0, 2000.0)
+  point(tab, board, cells[0])
+  start = tab.bounding_box(css(board))
+  tab.pointer_down()
+  for cell in cells[1..] {
+    point(tab, board, cell)
+    expect tab.bounding_box(css(board)) == start
+    wait(500ms)
+    expect tab.bounding_box(css(board)) == start
+  }
+
+  tab.pointer_up()
+}
+
+test "the cutting board keeps still during a stroke, in any window" {
+  set_time_limit(2m)
+  tab = open_tab("/")
+  for (width, height) in windows {
+    tab.resize(width, height)
+
+    // From a near miss to a win, and then to no bare egg, and to a scrap.
+    drag_on_still_board(tab, "#cutting-board", [at(2, 1), at(2, 0)])
+    expect tab.is_visible("Play or print it")
+    drag_on_still_board(tab, "#cutting-board", [at(2, 1), at(1, 1), at(0, 1)])
+    for _ in 0..2 { tab.click("Undo") }
+  }
+}
+
+test "the play table keeps still while a lid is dragged onto the tray, in any window" {
+  set_time_limit(2m)
+  tab = open_tab(flat_puzzle)
+  for (width, height) in windows {
+    tab.resize(width, height)
+    tab.click("Reset")
+
+    // The table's corner is one row above the tray, and two columns to its left.
+    cells = [drawn_cells(tab, "#play-table", "A")[0], at(0, 4), at(2, 4)]
+    drag_on_still_board(tab, "#play-table", cells.map(cell => cell.plus(at(1, 2))))
+    expect tab.is_visible("The starred egg has to stay bare.")
+  }
 }
