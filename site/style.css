@@ -20,6 +20,7 @@ body { background: none; }
 .screen {
   display: grid;
   gap: 1rem;
+  align-content: start;
   max-width: 80rem;
   margin-inline: auto;
   padding: 1.25rem clamp(0.75rem, 3vw, 2rem) 2rem;

@@ -1,4 +1,5 @@
 // The screen where a set of lids is designed.
+import page
 import widgets/shortcuts { Command }
 import ./cutting_panel { CuttingPanel }
 import ./grid { Cell }
@@ -17,9 +18,19 @@ const commands: List<Command<Shortcut>> = [
 
 pub view WorkshopScreen() {
   var listener = shortcuts.Listener()
+  var held_height: F64? = none
+
+  // A stroke shortens the messages below the board. If that shortened a page that's scrolled to its
+  // end, the board would slide under the finger, so the screen keeps its height until it's let go.
+  task hold_height {
+    restart on workshop.is_stroking
+
+    @held_height = if workshop.is_stroking { page.rect(".screen")?.height } else { none }
+  }
 
   <main
     class="screen"
+    style.min-height="{@held_height else 0.0}px"
     on.keydown={
       shortcut = @listener.press(event, commands) else return
       match shortcut {
