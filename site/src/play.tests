@@ -123,3 +123,10 @@ test "keys don't move a lid that's being dragged, and Escape puts it back" {
   tab.pointer_up()
   expect drawn_cells(tab, table, "A") == List.filled_by(4, i => start.plus(at(0, i)))
 }
+
+test "the list of keys doesn't hide the lid in hand" {
+  tab = open_tab("/?lids=ECCCCC-ECCDDD-E.ABBD-EAABBD-EAAABD&tray=flat")
+  tab.press_in(css(table), "down")
+  lid = tab.bounding_box(css("{table} .in-hand"))
+  expect not tab.bounding_box(css("#play-keys")).overlaps(lid)
+}
