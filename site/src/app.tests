@@ -74,3 +74,19 @@ test "the play table keeps still while a lid is dragged onto the tray, in any wi
     expect tab.is_visible("The starred egg has to stay bare.")
   }
 }
+
+test "no list of keys covers a picture, in any window" {
+  set_time_limit(2m)
+  tab = open_blank_tab()
+  for address in ["/", flat_puzzle] {
+    tab.visit(address)
+    for (width, height) in windows {
+      tab.resize(width, height)
+      lists = tab.bounding_boxes(css(".keys"))
+      expect lists.size == tab.count(css("[role='application']"))
+      for box in tab.bounding_boxes(css(".picture")) {
+        expect not lists.any(list => list.overlaps(box))
+      }
+    }
+  }
+}
