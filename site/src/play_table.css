@@ -1,5 +1,5 @@
 .play-table {
-  --picture-height: max(20rem, 100dvh - 21rem);
+  --picture-height: max(20rem, 100dvh - 22rem);
   --slide: 0.12s;
 }
 
@@ -20,4 +20,6 @@ g { pointer-events: none; }
 .badge-star { fill: white; }
 
 .play-table:not(.packed) .in-hand :global(path) { stroke: var(--ink); stroke-width: 6; }
-.keys { inset: auto 0 0; }
+
+/* Lids can go anywhere on the table, so the list of keys has a line of its own below it. */
+.keys { position: static; padding: 0.4rem 0 0; background: none; color: inherit; }
