@@ -130,3 +130,9 @@ test "the list of keys doesn't hide the lid in hand" {
   lid = tab.bounding_box(css("{table} .in-hand"))
   expect not tab.bounding_box(css("#play-keys")).overlaps(lid)
 }
+
+test "a screen reader isn't told that another day's egg is today's" {
+  tab = open_tab(link)
+  tab.click("Day after")
+  expect not tab.name_of(css(table)).contains("today")
+}
