@@ -2,6 +2,7 @@ import test_tabs { BrowserTab, css, open_tab }
 import ./grid { Cell }
 import ./helpers { at }
 import ./screen { drag_through, drawn_cells, drawn_lids, egg_at, point }
+import ./tray { Tray }
 
 with test_tabs
 
@@ -135,4 +136,15 @@ test "a screen reader isn't told that another day's egg is today's" {
   tab = open_tab(link)
   tab.click("Day after")
   expect not tab.name_of(css(table)).contains("today")
+}
+
+test "on each day of a round, the table's label names the egg that has the star" {
+  tab = open_tab(link)
+  for _ in 0..Tray.dozen.egg_count() {
+    starred = Tray.dozen.eggs().filter(egg => tab.count(css("{egg_at(egg)} .badge-star")) == 1)
+    expect starred.map(
+      egg => "Table, with the starred egg in row {egg.row + 1}, column {egg.column + 1}"
+    ) == [tab.name_of(css(table))]
+    tab.click("Day after")
+  }
 }
