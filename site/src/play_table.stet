@@ -66,7 +66,7 @@ pub view PlayTable(edit attempt: Attempt, spare: Cell, is_packed: Bool) {
       columns={table.columns}
       id="play-table"
       role="application"
-      aria-label="Table, with today's egg in {place_name(spare)}"
+      aria-label="Table, with the starred egg in {place_name(spare)}"
       aria-describedby="play-keys"
       tabindex="0"
       on.pointerdown={press(event)}
