@@ -19,7 +19,13 @@ pub fn Win.of(card: Card) -> Win? {
 // Anyone can write an address or change what's saved, so a spelling is always searched again.
 pub fn Win.read(tray: Tray, spelling: Str) -> Win? {
   claim terminates
-  claim if result is some(win) { win.card.tray == tray }
+  claim if result is some(win) {
+    win.card.tray == tray and Card.read(tray, spelling) == win.card
+  }
+
+  claim if Card.read(tray, spelling) is some(card) and card.kit() returns kit {
+    (result is not none) == frees_every_egg(kit)
+  }
 
   Win.of(try Card.read(tray, spelling))
 }
