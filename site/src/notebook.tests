@@ -1,3 +1,6 @@
+import json
+import ./helpers { card_of }
+
 const two_lids = "AAAA-A.BB-ABBB"
 const three_lids = "AAAB-C.BB-CCCB"
 
@@ -34,4 +37,38 @@ test "a damaged entry reads as a blank card on the first tray" {
   var notebook = Notebook { open_tray: "gross" }
   notebook.drafts["dozen"] = "AA"
   expect notebook.draft(notebook.tray()) == Card(:dozen)
+}
+
+// A win on each tray, and on the smallest and the largest one with more lids too.
+table Winner           | tray: Tray | lids: Int | spelling: Str {
+  dozen                | :dozen     | 2         | "AAAA-A.BB-ABBB"
+  dozen_in_three       | :dozen     | 3         | "AAAB-C.BB-CCCB"
+  dozen_in_three_again | :dozen     | 3         | "AABB-A.BB-CCCC"
+  fifteen              | :fifteen   | 3         | "AAAAA-AB.CC-BBCCC"
+  square               | :square    | 2         | "AAAA-A.BB-ABBB-ABBB"
+  score                | :score     | 3         | "AAAAA-AB.CC-BBCCC-BBCCC"
+  crate                | :crate     | 3         | "AAAAA-AAAAA-AB.CC-ABCCC-ABBBB"
+  flat                 | :flat      | 3         | "ABBCCC-ABBCCC-AB.CCC-ACCCCC-ACCCCC"
+  flat_in_five         | :flat      | 5         | "ECCCCC-ECCDDD-E.ABBD-EAABBD-EAAABD"
+}
+
+type Winners = List<Winner> where it.size <= 8
+
+test "after any wins, each tray's last cut and its best come back from the saved text" (
+  winners: Winners,
+) {
+  var notebook = Notebook()
+  for winner in winners {
+    card = card_of(winner.tray, winner.spelling)
+    notebook.keep_draft(card)
+    notebook.keep_win(Win.of(card) else panic("{winner.name} doesn't win"))
+  }
+
+  reloaded = json.decode<Notebook>(json.encode(notebook))
+  for tray in Tray.all {
+    own = winners.filter(winner => winner.tray == tray)
+    best = own.last_where(winner => own.all(other => winner.lids <= other.lids))
+    expect reloaded.without_drafts().best_cut(tray) == best.map(winner => "{winner.spelling}")
+    if own.last() is some(last) { expect reloaded.draft(tray).spelled() == last.spelling }
+  }
 }
