@@ -11,7 +11,7 @@ import ./words { egg_total }
 pub view Play(puzzle: Puzzle, today: Date) {
   var days_ahead = 0
   var attempt = fresh_attempt(puzzle)
-  live day = today.plus_days(@days_ahead) else today
+  live day = today.plus_days(@days_ahead) else panic("the day is within the calendar")
   live spare = egg_on(puzzle.kit.tray, @day.day_number())
   live progress = @attempt.progress(@spare)
 

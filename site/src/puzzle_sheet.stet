@@ -6,7 +6,7 @@ import ./puzzle { Puzzle, egg_on }
 
 pub view PuzzleSheet(puzzle: Puzzle, first_day: Date, has_answers: Bool) {
   tray = puzzle.kit.tray
-  last_day = first_day.plus_days(tray.egg_count() - 1) else return
+  last_day = first_day.plus_days(tray.egg_count() - 1) else panic("the day is within the calendar")
   days = first_day.through(last_day)
 
   <article class="sheet light" aria-label="The sheet to print">
