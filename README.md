@@ -15,10 +15,25 @@ cuts are kept in the browser.
 
     stet run --watch        # serves it at http://127.0.0.1:8080
     stet prove              # proves the claims
-    stet test --scripts     # runs the tests, and the scripts that check pixels and printing
+    stet test --scripts     # runs the tests, and the scripts that check pixels, printing and a crash
     stet release --scripts  # writes the site to site/dist, to be served at the top of a site
 
 It's written in Stet, whose pages are experimental. It has only been tried in Chromium.
+
+## Open questions for the owner
+
+The brief doesn't settle these. The first three are ways that a player can still lose something.
+
+1. **Should every winning set be kept?** Each tray keeps one cut and one best. A win replaces a best
+   that has as many lids, and one with more lids is never recorded, so once the board changes only
+   Undo or its link brings it back. The alternative is a list of wins for each tray.
+2. **Should Undo outlast a change of tray?** It's emptied by that, by a reload, and by another tab's
+   cut on the same tray. After that, Clear and "Back to your best" can't be taken back. The
+   alternative is a history for each tray.
+3. **Should a half-packed daily puzzle be kept?** It's lost on a reload or on leaving the screen,
+   and Reset and "Show me how" can't be undone. The alternative is to save it as a cut is.
+4. **Should the day change under someone who's playing?** At midnight the egg moves on, and so does
+   a day that was picked with the arrows. The alternative is to stay until they ask for the next.
 
 ## The rules
 
@@ -43,6 +58,7 @@ The brief left these open, so they were decided here.
 - Lids may be turned and flipped, as card can be. They may not hang over the tray's edge.
 - Connected means side to side. A lid that's cut in two becomes two pieces, and a piece that's too
   small is a dashed scrap. Nothing is searched while there's a scrap.
+- The eggs are colored during a stroke, but nothing is saved until it's let go, not even a win.
 - The day's egg goes by the reader's own date, and comes round again after as many days as the tray
   has eggs. A sheet starts on the day that it's printed.
 
@@ -65,8 +81,10 @@ packing.stet, is the definition of a packing that they share.
   packing for that day's egg. No egg comes twice within a round of days, and each round is like
   the last (puzzle.stet).
 - Only a cut whose own pieces make a puzzle can be saved as a best, or read back as one. Saving it
-  replaces that tray's best, unless that one wins with fewer lids, and changes no other tray's
-  (win.stet, notebook.stet).
+  puts its spelling in place of that tray's best, unless that one wins with fewer lids, and changes
+  no other tray's. A spelling that's read as a winning card is never refused (win.stet,
+  notebook.stet). Spelling a card, reading it and counting its lids are only tested, so no proof
+  says that a saved win comes back.
 - A try by hand counts as packed exactly when it's a true packing, and no move changes or loses a
   lid (packing.stet, attempt.stet).
 
@@ -86,8 +104,11 @@ takes.
 - The trays' numbers in the table above, and that each tray can be won with the number of lids that
   earns its star. That number isn't claimed to be the least possible.
 - That taps and strokes make the card that they should, which is compared with a plain model.
-- That a card's spelling, in a link or in storage, reads back as the same card. Also undo, saving,
-  and two tabs at once.
+- That a card's spelling, in a link or in storage, reads back as the same card, and that each tray's
+  cut and best come back. Also undo, two tabs at once, carrying over what an earlier version saved,
+  and that a win outlasts a browser that's killed three seconds later.
+- That a board keeps still during a drag, and that no list of keys covers a picture, in seven sizes
+  of window.
 - That `is_packing` means what it should. The search is compared with a plain one that doesn't use
   it, on random sets for two small trays.
 - That the views show the right values, such as the verdicts for the lids that are on the board
