@@ -20,21 +20,6 @@ cuts are kept in the browser.
 
 It's written in Stet, whose pages are experimental. It has only been tried in Chromium.
 
-## Open questions for the owner
-
-The brief doesn't settle these. The first three are ways that a player can still lose something.
-
-1. **Should every winning set be kept?** Each tray keeps one cut and one best. A win replaces a best
-   that has as many lids, and one with more lids is never recorded, so once the board changes only
-   Undo or its link brings it back. The alternative is a list of wins for each tray.
-2. **Should Undo outlast a change of tray?** It's emptied by that, by a reload, and by another tab's
-   cut on the same tray. After that, Clear and "Back to your best" can't be taken back. The
-   alternative is a history for each tray.
-3. **Should a half-packed daily puzzle be kept?** It's lost on a reload or on leaving the screen,
-   and Reset and "Show me how" can't be undone. The alternative is to save it as a cut is.
-4. **Should the day change under someone who's playing?** At midnight the egg moves on, and so does
-   a day that was picked with the arrows. The alternative is to stay until they ask for the next.
-
 ## The rules
 
 - An egg turns green only when a packing has been found that covers every other egg exactly once.
@@ -60,7 +45,20 @@ The brief left these open, so they were decided here.
   small is a dashed scrap. Nothing is searched while there's a scrap.
 - The eggs are colored during a stroke, but nothing is saved until it's let go, not even a win.
 - The day's egg goes by the reader's own date, and comes round again after as many days as the tray
-  has eggs. A sheet starts on the day that it's printed.
+  has eggs. The sheet moves on at midnight, and starts on the day that it's printed.
+
+The owner decided these.
+
+- **A tray keeps one best.** A win replaces it unless that takes more lids. A link is the way to
+  keep any other winning set.
+- **Each tray has its own Undo and Redo,** which change that tray alone, and never wipe out a cut
+  made in another tab. A reload empties them all. When another tab changes a tray's cut, just that
+  tray's history is emptied, whether or not it's open here. Opening a tray changes no cut and no
+  history, in any tab.
+- **A half-packed puzzle isn't saved.** It's lost on a reload or on leaving the screen.
+- **The table keeps its date until the player picks another.** Opening or reloading a puzzle starts
+  at today. The heading says "Today's egg" only while that date is today, and otherwise there's a
+  "Today" button. No change of date moves a lid.
 
 ## What's proved
 
