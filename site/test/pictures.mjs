@@ -62,6 +62,25 @@ class Picture {
 
   verdicts() { return this.spell((row, column) => this.verdict(row, column)); }
 
+  // The spots within `reach` of a cell's middle whose color passes a test, each as [across, down].
+  spots(row, column, reach, isWanted) {
+    const offsets = Array.from({ length: 2 * reach + 1 }, (_, i) => i - reach);
+    const square = offsets.flatMap(down => offsets.map(across => [across, down]));
+    return square.filter(spot => isWanted(this.color(row, column, ...spot)));
+  }
+
+  // Spells what's painted white in each cell. A ★ is a solid star, a ☆ is a hollow one, and a ? is
+  // any other shape.
+  stars() {
+    const isWhite = color => Math.min(...color) >= 250;
+    return this.spell((row, column) => {
+      const spots = this.spots(row, column, 50, isWhite);
+      if (!spots.some(spot => Math.hypot(...spot) < 40)) return ".";
+      if (countPoints(spots) !== 5) return "?";
+      return isWhite(this.color(row, column)) ? "★" : "☆";
+    });
+  }
+
   // The letter of the lid whose color shows at a point, or a dot if none does.
   lidAt(...place) {
     const color = this.color(...place);
@@ -86,6 +105,19 @@ class Picture {
       return joins ? own : "!";
     });
   }
+}
+
+// How many times a shape's edge juts out, on the way round its middle.
+function countPoints(spots) {
+  const [x, y] = [0, 1].map(axis => spots.reduce((sum, spot) => sum + spot[axis], 0) / spots.length);
+  const reaches = Array(30).fill(0);
+  for (const [across, down] of spots) {
+    const slice = Math.round((Math.atan2(across - x, y - down) / (2 * Math.PI) + 1) * reaches.length) % reaches.length;
+    reaches[slice] = Math.max(reaches[slice], Math.hypot(across - x, down - y));
+  }
+
+  const juts = reaches.map(reach => reach > 1.3 * Math.min(...reaches));
+  return juts.filter((isOut, i) => isOut && !juts.at(i - 1)).length;
 }
 
 // The same text for any two shapes of which one can be turned, flipped and slid onto the other.
