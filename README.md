@@ -28,6 +28,8 @@ It's written in Stet, whose pages are experimental. It has only been tried in Ch
 - Every lid is connected and meets its tray's minimum size, and together the lids are one egg short.
 - Only a set that can leave out every egg becomes a puzzle, or counts as a win. A shared link and a
   saved best are searched again.
+- The wanted egg's star is always in sight. It's solid on a bare egg. Over a lid it's hollow, so that
+  the lid's letter shows through, and a drag or a tap on it goes to the lid.
 
 The brief left these open, so they were decided here.
 
@@ -84,7 +86,7 @@ packing.stet, is the definition of a packing that they share.
   notebook.stet). Spelling a card, reading it and counting its lids are only tested, so no proof
   says that a saved win comes back.
 - A try by hand counts as packed exactly when it's a true packing, and no move changes or loses a
-  lid (packing.stet, attempt.stet).
+  lid. The wanted egg counts as covered exactly when a lid lies over it (packing.stet, attempt.stet).
 
 The proofs start from a card, which says what letter is over each egg, and stop at the values that
 the views are given. They take the trays' numbers from tray.stet, and don't say how long a search
@@ -113,7 +115,8 @@ takes.
   now, each tray's own best, and the dates on the sheet. Page tests read those from the markup.
 - What's painted. The scripts in site/test read Chromium's pixels for the eggs' colors and signs,
   and for the edge of each lid on the three boards that have lids, the cutouts and the answers. They
-  do that for a few sets, and a lid's outline is also tested on random shapes.
+  do that for a few sets, and a lid's outline is also tested on random shapes. They read the star,
+  and any letter inside it, on each day of a round of the smallest tray and of the largest.
 - That Print has the browser print, that the sheet then starts today, and that the largest tray and
   its lids fit across A4 at one scale. No sheet has been tried on real paper.
 

@@ -110,6 +110,11 @@ pub type Progress = packed | spare_covered | overlapping | bare(count: Int)
 pub fn Attempt.progress(self, spare: Cell) -> Progress {
   claim (result == :packed) == is_packing(@kit, spare, @poses)
 
+  // The table goes by this to draw the star over the lids.
+  claim if @kit.tray.has(spare) {
+    (result == :spare_covered) == any lid in 0..@poses.size { @cells(lid).has(spare) }
+  }
+
   if is_packed(@kit, spare, @poses) { return :packed }
   covered = @stack.flat_map(lid => @cells(lid)).filter(cell => @kit.tray.has(cell))
   if covered.has(spare) { return :spare_covered }

@@ -34,7 +34,7 @@ pub view Play(puzzle: Puzzle, today: Date) {
       </button>
     </div>
     <p id="play-status" role="status">{describe(@progress, puzzle.kit.tray.egg_count() - 1)}</p>
-    <PlayTable attempt={edit @attempt} spare={@spare} is_packed={@progress == :packed}/>
+    <PlayTable attempt={edit @attempt} spare={@spare} progress={@progress}/>
     <div class="row">
       <button on.click={@attempt.turn(:right, @attempt.middle())}>
         <Icon name={icons.rotate_cw}/>"Turn"

@@ -148,3 +148,19 @@ test "on each day of a round, the table's label names the egg that has the star"
     tab.click("Day after")
   }
 }
+
+test "a finger on the star drags the lid under it, and a tap there turns it" {
+  tab = open_tab(link)
+  drag(tab, [first_cell(tab, "A"), at(2, 0)])
+  expect tab.is_visible(css(".hollow-star"))
+
+  // This is on the star's lower edge.
+  tab.finger_down(css(table), 400.0, 329.0)
+  tab.finger_move(css(table), 400.0, 129.0)
+  tab.finger_up()
+  expect drawn(tab) == "AAAA-....-...." and not tab.is_visible(css(".hollow-star"))
+  drag(tab, [at(0, 0), at(2, 0)])
+  tab.finger_down(css(table), 400.0, 329.0)
+  tab.finger_up()
+  expect drawn(tab) == "..A.-..A.-..A."
+}

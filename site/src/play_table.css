@@ -1,6 +1,7 @@
 .play-table {
   --picture-height: max(20rem, 100dvh - 22rem);
   --slide: 0.12s;
+  --wanted: #8f5a2f;
 }
 
 .play-table :global(.picture) {
@@ -15,9 +16,11 @@
 /* A lid that's picked up moves to the front, and a touch that had begun on it could be lost. */
 g { pointer-events: none; }
 
-.wanted { --shell: #8f5a2f; }
+.wanted { --shell: var(--wanted); }
 .packed .wanted { --shell: #3fae62; }
 .badge-star { fill: white; }
+.hollow-star { fill: none; stroke: white; stroke-width: 5; stroke-linejoin: round; }
+.hollow-star .border { stroke: var(--wanted); stroke-width: 11; }
 
 .play-table:not(.packed) .in-hand :global(path) { stroke: var(--ink); stroke-width: 6; }
 

@@ -1,5 +1,5 @@
 // The table on which a puzzle's lids are dragged and turned by hand.
-import ./attempt { Attempt }
+import ./attempt { Attempt, Progress }
 import ./drawing { Carton, Egg, Lid, Picture, cell_under }
 import ./grid { Cell }
 import ./keys { arrow_step }
@@ -9,7 +9,7 @@ import ./words { place_name }
 // A pointer that's holding a lid. `before` is put back if the drag is interrupted.
 data Grip { pointer: Int, cell: Cell, before: Attempt, has_moved: Bool = false }
 
-pub view PlayTable(edit attempt: Attempt, spare: Cell, is_packed: Bool) {
+pub view PlayTable(edit attempt: Attempt, spare: Cell, progress: Progress) {
   var grip: Grip? = none
 
   fn cell_at(event: PointerEvent) -> Cell {
@@ -60,7 +60,7 @@ pub view PlayTable(edit attempt: Attempt, spare: Cell, is_packed: Bool) {
 
   (table, kit) = (@attempt.table, @attempt.kit)
 
-  <div class="board play-table" class.packed={is_packed}>
+  <div class="board play-table" class.packed={progress == :packed}>
     <Picture
       rows={table.rows}
       columns={table.columns}
@@ -92,10 +92,22 @@ pub view PlayTable(edit attempt: Attempt, spare: Cell, is_packed: Bool) {
             class.in-hand={lid == @attempt.in_hand()}
           />
         }
+
+        if progress == :spare_covered { <HollowStar at={spare}/> }
       </g>
     </Picture>
     <p id="play-keys" class="keys">
       "Arrows slide the lid in hand, R turns it, F flips it, and N takes the next."
     </p>
   </div>
+}
+
+// Marks the wanted egg on top of the lids that cover it. It goes round any letter that's there.
+view HollowStar(at: Cell) {
+  edge = "M0-50L17-23L48-15L28 9L29 40L0 29L-29 40L-28 9L-48-15L-17-23Z"
+
+  <g class="hollow-star" transform="translate({at.column * unit} {at.row * unit})">
+    <path class="border" d={edge}/>
+    <path d={edge}/>
+  </g>
 }
