@@ -1,4 +1,4 @@
-import test_tabs { BrowserTab, css, open_tab }
+import test_tabs { BrowserTab, css, open_tab, wait }
 import ./grid { Cell }
 import ./helpers { at }
 import ./screen { drag_through, drawn_cells, drawn_lids, egg_at, point }
@@ -141,10 +141,9 @@ test "a screen reader isn't told that another day's egg is today's" {
 test "on each day of a round, the table's label names the egg that has the star" {
   tab = open_tab(link)
   for _ in 0..Tray.dozen.egg_count() {
-    starred = Tray.dozen.eggs().filter(egg => tab.count(css("{egg_at(egg)} .badge-star")) == 1)
-    expect starred.map(
-      egg => "Table, with the starred egg in row {egg.row + 1}, column {egg.column + 1}"
-    ) == [tab.name_of(css(table))]
+    expect starred(tab)
+        .map(egg => "Table, with the starred egg in row {egg.row + 1}, column {egg.column + 1}")
+      == [tab.name_of(css(table))]
     tab.click("Day after")
   }
 }
@@ -163,4 +162,32 @@ test "a finger on the star drags the lid under it, and a tap there turns it" {
   tab.finger_down(css(table), 400.0, 329.0)
   tab.finger_up()
   expect drawn(tab) == "..A.-..A.-..A."
+}
+
+fn heading(tab: BrowserTab) -> Text { tab.texts(css(".days h2"))[0] }
+
+fn starred(tab: BrowserTab) -> List<Cell> {
+  Tray.dozen.eggs().filter(egg => tab.count(css("{egg_at(egg)} .badge-star")) == 1)
+}
+
+// The tests' clock starts just after nine in the morning.
+const past_midnight = 15h + 1m
+
+test "a finished packing is still right after midnight, though the sheet moves on" {
+  tab = open_tab(link)
+  tab.click("Show me how")
+  wait(past_midnight)
+  expect starred(tab) == [at(2, 2)] and heading(tab) == "The egg for Mar 1"
+  expect status(tab) == "Packed, with just the right egg over!"
+  tab.click("On paper")
+  expect tab.texts(css(".calendar {egg_at(at(1, 1))} text")) == ["1", "Mar 2"]
+}
+
+test "a day that was picked stays through midnights, and is called today's when it comes" {
+  tab = open_tab(link)
+  for _ in 0..2 { tab.click("Day after") }
+  wait(past_midnight)
+  expect heading(tab) == "The egg for Mar 3" and starred(tab) == [at(0, 0)]
+  wait(24h)
+  expect heading(tab) == "Today's egg" and starred(tab) == [at(0, 0)]
 }
