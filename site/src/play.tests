@@ -191,3 +191,48 @@ test "a day that was picked stays through midnights, and is called today's when 
   wait(24h)
   expect heading(tab) == "Today's egg" and starred(tab) == [at(0, 0)]
 }
+
+type Step = midnight | day_before | day_after | pack | print | reload
+type Steps = List<Step> where it.size <= 8
+
+// Days are counted from March 1, whose egg is number 10.
+test "the table's date changes only when it's asked to, and no change moves a lid" (steps: Steps) {
+  set_time_limit(2m)
+
+  // The page is opened between two minutes, and is read a second after each midnight.
+  wait(14h + 59m + 40s)
+  tab = open_tab(link)
+  var day = 0, today = 0, lids = drawn(tab)
+  for step in steps {
+    match step {
+      :midnight => {
+        wait(if today == 0 { 21s } else { 24h })
+        today += 1
+      }
+      :day_before => {
+        tab.click("Day before")
+        day -= 1
+      }
+      :day_after => {
+        tab.click("Day after")
+        day += 1
+      }
+      :pack => {
+        tab.click("Show me how")
+        expect looks_packed(tab)
+        lids = drawn(tab)
+      }
+      :print => for is_printing in [true, false] { tab.set_printing(is_printing) }
+      :reload => {
+        tab.reload()
+        day = today
+        lids = "....-....-...."
+      }
+    }
+
+    date = if day < 0 { "Feb {29 + day}" } else { "Mar {1 + day}" }
+    expect heading(tab) == if day == today { "Today's egg" } else { "The egg for {date}" }
+    expect starred(tab) == [Tray.dozen.egg((10 + 7 * day).floor_mod(12))]
+    expect drawn(tab) == lids
+  }
+}
