@@ -1,4 +1,5 @@
-import test_tabs { BrowserTab, css, open_tab, wait }
+import random
+import test_tabs { BrowserTab, css, open_blank_tab, open_tab, wait }
 import ./grid { Cell }
 import ./helpers { at }
 import ./screen { drag_through, drawn_cells, drawn_lids, egg_at, point }
@@ -193,15 +194,17 @@ test "a day that was picked stays through midnights, and is called today's when 
 }
 
 type Step = midnight | day_before | day_after | pack | print | reload
-type Steps = List<Step> where it.size <= 8
 
 // Days are counted from March 1, whose egg is number 10.
-test "the table's date changes only when it's asked to, and no change moves a lid" (steps: Steps) {
+test "the table's date changes only when it's asked to, and no change moves a lid" {
   set_time_limit(2m)
+  var steps = Step.all.flat_map(step => List.filled(3, step)), dice = random.new(each(1, 2, 3, 4))
+  dice.shuffle(edit steps)
 
   // The page is opened between two minutes, and is read a second after each midnight.
+  tab = open_blank_tab()
   wait(14h + 59m + 40s)
-  tab = open_tab(link)
+  tab.visit(link)
   var day = 0, today = 0, lids = drawn(tab)
   for step in steps {
     match step {
