@@ -9,15 +9,18 @@ import ./words { egg_total }
 
 // The lids stay where they are from one day to the next, as real ones would.
 pub view Play(puzzle: Puzzle, today: Date) {
-  var days_ahead = 0
+  var day = today  // From then on only the player changes it, though `today` moves on.
   var attempt = fresh_attempt(puzzle)
-  live day = today.plus_days(@days_ahead) else panic("the day is within the calendar")
   live spare = egg_on(puzzle.kit.tray, @day.day_number())
   live progress = @attempt.progress(@spare)
 
+  fn move_day(days: Int) {
+    @day = @day.plus_days(days) else panic("the day is within the calendar")
+  }
+
   <div class="play">
     <div class="row days">
-      <button class="ghost icon" aria-label="Day before" on.click={@days_ahead -= 1}>
+      <button class="ghost icon" aria-label="Day before" on.click={move_day(-1)}>
         <Icon name={icons.chevron_left}/>
       </button>
       <h2>
@@ -29,7 +32,7 @@ pub view Play(puzzle: Puzzle, today: Date) {
           }
         }
       </h2>
-      <button class="ghost icon" aria-label="Day after" on.click={@days_ahead += 1}>
+      <button class="ghost icon" aria-label="Day after" on.click={move_day(1)}>
         <Icon name={icons.chevron_right}/>
       </button>
     </div>

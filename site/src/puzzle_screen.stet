@@ -64,15 +64,15 @@ view Media(puzzle: Puzzle) {
   var medium = Medium.screen
   var day = today()
 
-  // A tab may be left open overnight.
+  // A tab may be left open overnight. Midnight is at the start of a minute in every time zone.
   task follow_the_date {
     loop {
-      await sleep(1m)
+      await sleep(1m - Duration.from_ms(Clock.now().ms().floor_mod(1m.ms())))
       @day = today()
     }
   }
 
-  // That can be a minute behind, so the browser's own Print brings the date up to date too.
+  // That can be a minute behind when a device wakes, so the browser's own Print reads the date too.
   task date_the_sheet {
     loop {
       await Window.wait_for(["beforeprint"])
