@@ -90,3 +90,17 @@ test "no list of keys covers a picture, in any window" {
     }
   }
 }
+
+test "the Today button fits, and moves neither the arrows nor the table, in any window" {
+  set_time_limit(2m)
+  tab = open_tab(flat_puzzle)
+  still = css(".days .icon, #play-table")
+  for (width, height) in windows {
+    tab.resize(width, height)
+    start = tab.bounding_boxes(still)
+    tab.click("Day before")
+    expect tab.bounding_boxes(still) == start
+    expect not tab.overflows_horizontally(css("html, .days, .days > *"))
+    tab.click("Today")
+  }
+}

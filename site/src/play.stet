@@ -3,13 +3,14 @@ import icons { Icon }
 import locale
 import time { Date }
 import ./attempt { Attempt, Progress }
+import ./calendar
 import ./play_table { PlayTable }
 import ./puzzle { Puzzle, egg_on }
 import ./words { egg_total }
 
 // The lids stay where they are from one day to the next, as real ones would.
-pub view Play(puzzle: Puzzle, today: Date) {
-  var day = today  // From then on only the player changes it, though `today` moves on.
+pub view Play(puzzle: Puzzle, edit today: Date) {
+  var day = @today  // From then on only the player changes it, though `today` moves on.
   var attempt = fresh_attempt(puzzle)
   live spare = egg_on(puzzle.kit.tray, @day.day_number())
   live progress = @attempt.progress(@spare)
@@ -18,14 +19,20 @@ pub view Play(puzzle: Puzzle, today: Date) {
     @day = @day.plus_days(days) else panic("the day is within the calendar")
   }
 
+  // The clock is read afresh, in case the device has only just woken.
+  fn go_to_today() {
+    @today = calendar.today()
+    @day = @today
+  }
+
   <div class="play">
-    <div class="row days">
+    <div class="days">
       <button class="ghost icon" aria-label="Day before" on.click={move_day(-1)}>
         <Icon name={icons.chevron_left}/>
       </button>
       <h2>
         {
-          if @day == today {
+          if @day == @today {
             "Today's egg"
           } else {
             "The egg for {locale.date(@day, :month_and_day)}"
@@ -35,6 +42,9 @@ pub view Play(puzzle: Puzzle, today: Date) {
       <button class="ghost icon" aria-label="Day after" on.click={move_day(1)}>
         <Icon name={icons.chevron_right}/>
       </button>
+      if @day != @today {
+        <button class="small" on.click={go_to_today()}>"Today"</button>
+      }
     </div>
     <p id="play-status" role="status">{describe(@progress, puzzle.kit.tray.egg_count() - 1)}</p>
     <PlayTable attempt={edit @attempt} spare={@spare} progress={@progress}/>

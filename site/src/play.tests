@@ -167,6 +167,8 @@ test "a finger on the star drags the lid under it, and a tap there turns it" {
 
 fn heading(tab: BrowserTab) -> Text { tab.texts(css(".days h2"))[0] }
 
+fn has_today_button(tab: BrowserTab) -> Bool { tab.is_visible(css("button", text: "Today")) }
+
 fn starred(tab: BrowserTab) -> List<Cell> {
   Tray.dozen.eggs().filter(egg => tab.count(css("{egg_at(egg)} .badge-star")) == 1)
 }
@@ -176,12 +178,17 @@ const past_midnight = 15h + 1m
 
 test "a finished packing is still right after midnight, though the sheet moves on" {
   tab = open_tab(link)
+  expect not has_today_button(tab)
   tab.click("Show me how")
+  packing = drawn(tab)
   wait(past_midnight)
   expect starred(tab) == [at(2, 2)] and heading(tab) == "The egg for Mar 1"
   expect status(tab) == "Packed, with just the right egg over!"
   tab.click("On paper")
   expect tab.texts(css(".calendar {egg_at(at(1, 1))} text")) == ["1", "Mar 2"]
+  tab.click("On screen")
+  tab.click("Today")
+  expect heading(tab) == "Today's egg" and starred(tab) == [at(1, 1)] and drawn(tab) == packing
 }
 
 test "a day that was picked stays through midnights, and is called today's when it comes" {
@@ -190,10 +197,10 @@ test "a day that was picked stays through midnights, and is called today's when 
   wait(past_midnight)
   expect heading(tab) == "The egg for Mar 3" and starred(tab) == [at(0, 0)]
   wait(24h)
-  expect heading(tab) == "Today's egg" and starred(tab) == [at(0, 0)]
+  expect heading(tab) == "Today's egg" and starred(tab) == [at(0, 0)] and not has_today_button(tab)
 }
 
-type Step = midnight | day_before | day_after | pack | print | reload
+type Step = midnight | day_before | day_after | today | pack | print | reload
 
 // Days are counted from March 1, whose egg is number 10.
 test "the table's date changes only when it's asked to, and no change moves a lid" {
@@ -220,6 +227,10 @@ test "the table's date changes only when it's asked to, and no change moves a li
         tab.click("Day after")
         day += 1
       }
+      :today => if day != today {
+        tab.click("Today")
+        day = today
+      }
       :pack => {
         tab.click("Show me how")
         expect looks_packed(tab)
@@ -236,6 +247,6 @@ test "the table's date changes only when it's asked to, and no change moves a li
     date = if day < 0 { "Feb {29 + day}" } else { "Mar {1 + day}" }
     expect heading(tab) == if day == today { "Today's egg" } else { "The egg for {date}" }
     expect starred(tab) == [Tray.dozen.egg((10 + 7 * day).floor_mod(12))]
-    expect drawn(tab) == lids
+    expect drawn(tab) == lids and has_today_button(tab) == (day != today)
   }
 }

@@ -1,10 +1,10 @@
 // The screen for a finished set. Its address holds the lids, so a link to it can be shared.
 import browser
 import icons { Icon }
-import locale
 import time { Date }
 import widgets/tabs
 import widgets/toasts
+import ./calendar { today }
 import ./card { Card }
 import ./play { Play }
 import ./puzzle { Puzzle }
@@ -16,10 +16,6 @@ import ./words { lid_total }
 pub fn puzzle_link(card: Card) -> Href { "/?lids={card.spelled()}&tray={card.tray.name}" }
 
 fn read_puzzle(tray: Str, lids: Str) -> Puzzle? { Win.read(try Tray.from_name(tray), lids)?.puzzle }
-
-fn today() -> Date {
-  locale.local_date(Clock.now()) else panic("the clock is out of range")
-}
 
 pub view PuzzleScreen(tray: Str, lids: Str) {
   live puzzle = read_puzzle(tray, lids)
@@ -72,10 +68,11 @@ view Media(puzzle: Puzzle) {
     }
   }
 
-  // That can be a minute behind when a device wakes, so the browser's own Print reads the date too.
-  task date_the_sheet {
+  // That can be a minute behind when a device wakes, so the date is also read when the tab comes
+  // back into view, and for the browser's own Print.
+  task catch_up_on_the_date {
     loop {
-      await Window.wait_for(["beforeprint"])
+      await Window.wait_for(["visibilitychange", "beforeprint"])
       @day = today()
     }
   }
@@ -99,7 +96,7 @@ view Media(puzzle: Puzzle) {
     view label(medium) { {medium.label} }
   </tabs.Tabs>
   <tabs.Panel id="media" class="showing-{@medium.name}">
-    <div class="on-screen"><Play puzzle={puzzle} today={@day}/></div>
+    <div class="on-screen"><Play puzzle={puzzle} today={edit @day}/></div>
     <div class="on-paper">
       <Printing puzzle={puzzle} first_day={@day} on.print={print_sheet()}/>
     </div>

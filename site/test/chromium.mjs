@@ -120,6 +120,14 @@ class Tab {
     });
   }
 
+  // Puts the clock on by a day, without running any timer.
+  skipDay() {
+    return this.run(() => {
+      const now = Date.now;
+      Date.now = () => now() + 24 * 60 * 60 * 1000;
+    });
+  }
+
   setMedia(media, scheme) {
     return this.send("Emulation.setEmulatedMedia", { media, features: [{ name: "prefers-color-scheme", value: scheme }] });
   }

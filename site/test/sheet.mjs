@@ -10,10 +10,9 @@ const pixelsInMm = 96 / 25.4;
 const a4InsideMargins = Math.floor((210 - 2 * 14) * pixelsInMm);
 
 // Leaves the tab open for a day, and has it note the sheet's first date when the event next comes.
-function watchTomorrow(tab, event) {
-  return tab.run(event => {
-    const now = Date.now;
-    Date.now = () => now() + 24 * 60 * 60 * 1000;
+async function watchTomorrow(tab, event) {
+  await tab.skipDay();
+  await tab.run(event => {
     window.printed = new Promise(resolve => {
       addEventListener(event, () => resolve(document.querySelector("figcaption").textContent));
       setTimeout(resolve, 30_000, "nothing was printed");

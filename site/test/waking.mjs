@@ -1,0 +1,22 @@
+#!/usr/bin/env node
+// A device that sleeps overnight wakes on another date, with none of the page's timers having run.
+import assert from "node:assert/strict";
+import { withTab } from "./chromium.mjs";
+import { findPictures } from "./pictures.mjs";
+
+async function shown(tab) {
+  const [table] = await findPictures(tab, "#play-table");
+  return [await tab.run(() => document.querySelector(".days h2").innerText), table.stars()];
+}
+
+await withTab(async tab => {
+  await tab.visit("/?lids=AAAA-BBCC-BBC.&tray=dozen");
+  await tab.skipDay();
+  await tab.run(() => document.dispatchEvent(new Event("visibilitychange", { bubbles: true })));
+  assert.deepEqual(await shown(tab), ["The egg for Mar 1", "....-....-..★."]);
+
+  // This time nothing tells the page.
+  await tab.skipDay();
+  await tab.click("Today");
+  assert.deepEqual(await shown(tab), ["Today's egg", "★...-....-...."]);
+});
