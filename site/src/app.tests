@@ -1,7 +1,7 @@
 import test_tabs { BrowserTab, css, open_blank_tab, open_tab, wait }
 import ./grid { Cell }
 import ./helpers { at }
-import ./screen { drawn_cells, point }
+import ./screen { drawn_cells, egg_at, point }
 
 with test_tabs
 
@@ -103,4 +103,11 @@ test "the Today button fits, and moves neither the arrows nor the table, in any 
     expect not tab.overflows_horizontally(css("html, .days, .days > *"))
     tab.click("Today")
   }
+}
+
+test "the page's own file name shows the cutting board, or the puzzle in its link" {
+  tab = open_tab("/index.html")
+  expect tab.is_visible("Cutting board")
+  tab.visit("/index.html?lids=AAAA-BBCC-BBC.&tray=dozen")
+  expect tab.is_visible(css("#play-table {egg_at(at(2, 2))} .badge-star"))
 }
