@@ -111,3 +111,17 @@ test "the page's own file name shows the cutting board, or the puzzle in its lin
   tab.visit("/index.html?lids=AAAA-BBCC-BBC.&tray=dozen")
   expect tab.is_visible(css("#play-table {egg_at(at(2, 2))} .badge-star"))
 }
+
+test "/index.html shows whatever / does, for any query" {
+  tab = open_blank_tab()
+  for lids in ["", "lids=", "lids=AAAA-A.BB-ABBB", "lids=AABB-A.BB-ACCC"] {
+    for rest in ["", "&tray=dozen", "&tray=gross", "&tray=dozen&from=mail#top"] {
+      shown = ["/", "/index.html"].map(path => {
+        tab.visit("{path}?{lids}{rest}")
+        tab.texts(css("body"))
+      })
+
+      expect shown[1] == shown[0]
+    }
+  }
+}
