@@ -30,6 +30,7 @@ It's written in Stet, whose pages are experimental. It has only been tried in Ch
   saved best are searched again.
 - The wanted egg's star is always in sight. It's solid on a bare egg. Over a lid it's hollow, so that
   the lid's letter shows through, and a drag or a tap on it goes to the lid.
+- /index.html shows whatever / shows, with or without a puzzle in the link.
 
 The brief left these open, so they were decided here.
 
