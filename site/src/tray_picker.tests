@@ -116,3 +116,11 @@ test "what an earlier version saved is carried over, and left as it was" {
   expect drawn_lids(tab, "#cutting-board", :dozen) == "AAA.-....-...."
   expect record(tab) == "Won with 2 lids" and tab.stored(:local, "one-egg-over") == earlier
 }
+
+test "opening a tray doesn't overwrite a cut that this tab hasn't heard of yet" {
+  tab = open_tab("/")
+  tab.store(:unsent, "one-egg-over", `{"drafts":{"square":"AAAA-....-....-...."}}`, is_heard: false)
+  tab.click("Square")
+  tab.reload()
+  expect drawn_lids(tab, "#cutting-board", :square) == "AAAA-....-....-...."
+}
