@@ -1,4 +1,5 @@
 import test_tabs { BrowserTab, css, open_blank_tab, open_tab, wait }
+import ./card { Card }
 import ./helpers { at }
 import ./screen { cut, cut_winner, drawn_lids, drawn_verdicts, egg_at, open_searched }
 
@@ -123,4 +124,16 @@ test "opening a tray doesn't overwrite a cut that this tab hasn't heard of yet" 
   tab.click("Square")
   tab.reload()
   expect drawn_lids(tab, "#cutting-board", :square) == "AAAA-....-....-...."
+}
+
+test "opening any tray saves only which one is open, and shows its newest cut" {
+  tab = open_tab("/")
+  for tray in Tray.all.reversed() {
+    newest = "A" + Card(tray).spelled()[1..]
+    rest = `"drafts":{"` + tray.name + `":"` + newest + `"},"best_cuts":{}}`
+    tab.store(:unsent, "one-egg-over", `{` + rest, is_heard: false)
+    tab.click(tray.title)
+    expect tab.stored(:unsent, "one-egg-over") == `{"open_tray":"` + tray.name + `",` + rest
+    expect drawn_lids(tab, "#cutting-board", tray) == newest
+  }
 }
