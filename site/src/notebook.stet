@@ -13,6 +13,7 @@ pub type Notebook {
   drafts: Map<Text, Text> = Map(),
   best_cuts: Map<Text, Text> = Map(),
 }
+  claim every method except [keep_draft] { identical(@drafts, old @drafts) }
   claim every method except [keep_win] { identical(@best_cuts, old @best_cuts) }
 
 pub Notebook is Json
@@ -21,12 +22,16 @@ pub fn Notebook.new() -> Notebook { Notebook {} }
 
 pub fn Notebook.tray(self) -> Tray { Tray.from_name(@open_tray) else :dozen }
 
+pub fn Notebook.keep_tray(edit self, tray: Tray) { @open_tray = tray.name }
+
 pub fn Notebook.draft(self, tray: Tray) -> Card {
   spelling = @drafts.get(tray.name) else (if tray == :dozen { first_cut } else { "" })
   Card.read(tray, spelling) else Card(tray)
 }
 
 pub fn Notebook.keep_draft(edit self, card: Card) {
+  claim every name: Text { name == card.tray.name or @drafts.get(name) == (old @drafts).get(name) }
+
   @open_tray = card.tray.name
   @drafts[card.tray.name] = card.spelled()
 }

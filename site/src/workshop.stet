@@ -52,8 +52,8 @@ pub fn save_win(win: Win) { @saved.change(it => it.keep_win(win)) }
 
 pub fn open_tray(tray: Tray) {
   if tray == @tray { return }
+  @saved.change(it => it.keep_tray(tray))
   start_from(@notebook.draft(tray))
-  save()
 }
 
 fn follow_other_tab() {
