@@ -1,7 +1,7 @@
 // The state of the player's design.
 import storage
-import extra/undo
 import ./card { Card }
+import ./drafts { Drafts }
 import ./grid { Cell }
 import ./kit { Kit }
 import ./notebook { Notebook }
@@ -24,18 +24,19 @@ live notebook = @saved.value
 live records = @notebook.without_drafts()
 live best_wins = Tray.all.filter_map(tray => @records.best(tray))
 
-// This is a var of its own, so that the page still works in a browser that won't save.
-var kept_card = @notebook.draft(@notebook.tray())
+// Each tab has its own open tray. The saved one only says where to start.
+pub var tray = @notebook.tray()
+var drafts = Drafts(@notebook)
 var stroke: Stroke? = none
-var history = undo.History<Card>.new()
+
+live kept_card = @drafts.on(@tray).card
 
 pub live card = if @stroke is some(stroke) { stroke.card } else { @kept_card }
-pub live tray = @card.tray
 pub live kit = kit_on(@card)
 pub live is_stroking = @stroke is not none
 pub live stroke_tip = @stroke?.tip
-pub live can_undo = @history.can_undo()
-pub live can_redo = @history.can_redo()
+pub live can_undo = @drafts.on(@tray).history.can_undo()
+pub live can_redo = @drafts.on(@tray).history.can_redo()
 
 pub fn best(tray: Tray) -> Win? { @best_wins.first_where(win => win.card.tray == tray) }
 
@@ -53,39 +54,37 @@ pub fn save_win(win: Win) { @saved.change(it => it.keep_win(win)) }
 pub fn open_tray(tray: Tray) {
   if tray == @tray { return }
   @saved.change(it => it.keep_tray(tray))
-  start_from(@notebook.draft(tray))
+  @stroke = none
+  @tray = tray
 }
 
 fn follow_other_tab() {
-  draft = @notebook.draft(@tray)
-  if draft != @kept_card { start_from(draft) }
+  if @notebook.draft(@tray) != @kept_card { @stroke = none }
+  for each_tray in Tray.all { @drafts.follow(@notebook.draft(each_tray)) }
 }
 
-fn start_from(card: Card) {
+// Another tab may have made a cut that this one hasn't heard of yet, which Undo mustn't wipe out.
+fn begin_change() {
   @stroke = none
-  @history.clear()
-  @kept_card = card
+  @saved.read_again()
 }
 
 // Makes a change as one step, which Undo takes back.
 pub fn replace_card(changed: Card) {
-  @stroke = none
-  if changed == @kept_card { return }
-  @history.record(@kept_card)
-  @kept_card = changed
-  save()
+  begin_change()
+  if @drafts.replace(changed) { save() }
 }
 
 pub fn clear() { replace_card(Card(@tray)) }
 
 pub fn undo_change() {
-  @stroke = none
-  if @history.undo(edit @kept_card) { save() }
+  begin_change()
+  if @drafts.undo(@tray) { save() }
 }
 
 pub fn redo_change() {
-  @stroke = none
-  if @history.redo(edit @kept_card) { save() }
+  begin_change()
+  if @drafts.redo(@tray) { save() }
 }
 
 pub fn start_stroke(egg: Cell) { @stroke = Stroke(@kept_card, egg) }

@@ -1,0 +1,102 @@
+import test_tabs { BrowserTab, open_tab }
+import ./helpers { at }
+import ./screen { cut, drawn_lids, point }
+
+with test_tabs
+
+const board = "#cutting-board"
+const first_cut = "AABB-A.BB-ACCC"
+const blank_square = "....-....-....-...."
+
+fn drawn(tab: BrowserTab, on_tray: Tray) -> Text { drawn_lids(tab, board, on_tray) }
+
+fn has_no_history(tab: BrowserTab) -> Bool { tab.is_disabled("Undo") and tab.is_disabled("Redo") }
+
+// Clears the Dozen, and then opens the Square and cuts its last row.
+fn change_two_trays(tab: BrowserTab) {
+  tab.click("Clear")
+  tab.click("Square")
+  expect has_no_history(tab)
+  cut(tab, [at(3, 0), at(3, 3)])
+}
+
+test "each tray has its own Undo and Redo, until a reload" {
+  tab = open_tab("/")
+  cut(tab, [at(0, 1), at(0, 3)])
+  change_two_trays(tab)
+  tab.click("Dozen")
+  tab.click("Undo")
+  expect drawn(tab, :dozen) == "AAAA-A.BB-ACCC"
+  tab.click("Undo")
+  expect drawn(tab, :dozen) == first_cut
+  tab.click("Square")
+  expect drawn(tab, :square) == "....-....-....-AAAA"
+  tab.click("Undo")
+  expect drawn(tab, :square) == blank_square
+  tab.click("Dozen")
+  tab.click("Redo")
+  expect drawn(tab, :dozen) == "AAAA-A.BB-ACCC"
+  tab.reload()
+  expect has_no_history(tab)
+  tab.click("Square")
+  expect has_no_history(tab)
+}
+
+test "another tab's cut empties just that tray's history, though it isn't open here" {
+  first = open_tab("/")
+  change_two_trays(first)
+  second = open_tab("/")
+  second.click("Dozen")
+  cut(second, [at(0, 0), at(0, 3)])
+  first.click("Undo")
+  expect drawn(first, :square) == blank_square
+  first.click("Dozen")
+  expect drawn(first, :dozen) == "AAAA-....-...." and has_no_history(first)
+}
+
+test "another tab that only opens a tray leaves its history alone" {
+  first = open_tab("/")
+  change_two_trays(first)
+  open_tab("/").click("Dozen")
+  first.click("Dozen")
+  first.click("Undo")
+  expect drawn(first, :dozen) == first_cut
+}
+
+test "neither Undo nor Redo wipes out a cut that this tab hasn't heard of yet" {
+  tab = open_tab("/")
+  cut(tab, [at(0, 1), at(0, 3)])
+  tab.click("Clear")
+  tab.click("Undo")
+  tab.store(:unsent, storage_key, `{"drafts":{"dozen":"....-AAAA-...."}}`, is_heard: false)
+  for label in each("Undo", "Redo", "Clear Undo").words() { tab.click(label) }
+  expect drawn(tab, :dozen) == "....-AAAA-...." and tab.is_disabled("Undo")
+  tab.reload()
+  expect drawn(tab, :dozen) == "....-AAAA-...."
+}
+
+test "a stroke is dropped by another tab's cut on its own tray, and by no other" {
+  (first, second) = (open_tab("/"), open_tab("/"))
+  point(first, board, at(0, 1))
+  first.pointer_down()
+  point(first, board, at(0, 2))
+  second.click("Square")
+  cut(second, [at(3, 0), at(3, 3)])
+  second.click("Dozen")
+  expect drawn(first, :dozen) == "AAAB-A.BB-ACCC"
+  second.click("Clear")
+  first.pointer_up()
+  expect drawn(first, :dozen) == "....-....-...." and has_no_history(first)
+}
+
+test "the trays keep their cuts and histories when nothing can be saved" {
+  tab = open_tab("/")
+  tab.set_storage_full(true)
+  change_two_trays(tab)
+  tab.click("Dozen")
+  expect drawn(tab, :dozen) == "....-....-...."
+  tab.click("Undo")
+  expect drawn(tab, :dozen) == first_cut
+  tab.click("Square")
+  expect drawn(tab, :square) == "....-....-....-AAAA" and tab.is_enabled("Undo")
+}
