@@ -1,3 +1,4 @@
+import random
 import test_tabs { BrowserTab, open_tab }
 import ./helpers { at }
 import ./screen { cut, drawn_lids, point }
@@ -99,4 +100,70 @@ test "the trays keep their cuts and histories when nothing can be saved" {
   expect drawn(tab, :dozen) == first_cut
   tab.click("Square")
   expect drawn(tab, :square) == "....-....-....-AAAA" and tab.is_enabled("Undo")
+}
+
+type Step = open | cut | undo | redo | reload
+
+// What one tab's Undo and Redo should bring back on one tray, with the next of each last.
+data Trail { earlier: List<Text> = [], later: List<Text> = [] }
+
+test "two tabs on three trays agree with plain lists of cuts" {
+  set_time_limit(2m)
+  trays = [Tray.dozen, :square, :flat]
+  steps = [Step.open, :open, :open, :cut, :cut, :cut, :undo, :undo, :undo, :redo, :redo, :reload]
+  tabs = [open_tab("/"), open_tab("/")]
+  var dice = random.new(each(1, 2, 3))
+  var cuts = Map.of(trays, it => (it, Card(it).spelled())), trails = Map<(Int, Tray), Trail>()
+  var open = [Tray.dozen; 2], last_used = Tray.dozen, actor = 0
+  cuts[:dozen] = first_cut
+  for _ in 0..70 {
+    if dice.below(5) == 0 { actor = 1 - actor }
+    (tab, here) = (tabs[actor], open[actor])
+    before = copy cuts[here]
+    edit trail = trails.get_or_insert((actor, here), Trail {})
+    match steps[dice.below(steps.size)] {
+      :open => {
+        last_used = trays.filter(it => it != here)[dice.below(2)]
+        tab.click(last_used.title)
+        open[actor] = last_used
+      }
+      :cut => {
+        egg = at(dice.below(here.rows), dice.below(here.columns - 1))
+        cut(tab, [egg, egg.plus(at(0, dice.below(2)))])
+        cuts[here] = drawn(tab, here)
+        if cuts[here] != before { trail = Trail { earlier: trail.earlier + [before] } }
+      }
+      :undo => {
+        tab.press("ctrl+z")
+        if trail.earlier.pop() is some(spelling) {
+          trail.later.push(before)
+          cuts[here] = spelling
+        }
+      }
+      :redo => {
+        tab.press("ctrl+shift+z")
+        if trail.later.pop() is some(spelling) {
+          trail.earlier.push(before)
+          cuts[here] = spelling
+        }
+      }
+      :reload => {
+        tab.reload()
+        trails.retain((key, _) => key.0 != actor)
+        open[actor] = last_used
+      }
+    }
+
+    if cuts[here] != before {
+      trails[(1 - actor, here)] = Trail {}
+      last_used = here
+    }
+
+    for i, watched in tabs {
+      expected = trails.get((i, open[i])) else Trail {}
+      expect drawn(watched, open[i]) == cuts[open[i]]
+      expect watched.is_disabled("Undo") == expected.earlier.is_empty()
+      expect watched.is_disabled("Redo") == expected.later.is_empty()
+    }
+  }
 }
