@@ -137,3 +137,10 @@ test "opening any tray saves only which one is open, and shows its newest cut" {
     expect drawn_lids(tab, "#cutting-board", tray) == newest
   }
 }
+
+test "until the first save, a cut in an earlier version's tab is followed too" {
+  tab = open_tab("/")
+  tab.store(:local, "one-egg-over", `{"drafts":{"square":"AAAA-....-....-...."}}`)
+  tab.click("Square")
+  expect drawn_lids(tab, "#cutting-board", :square) == "AAAA-....-....-...."
+}

@@ -13,7 +13,7 @@ const storage_key = "one-egg-over"
 
 // Only :unsent outlasts a crash. What earlier versions left in :local stands in until the first
 // save.
-live earlier = storage.slot(storage_key, Notebook())
+live earlier = storage.slot(storage_key, Notebook(), on.outside_change: follow_other_tab())
 
 live saved =
   storage.slot(storage_key, @earlier.value, area: :unsent, on.outside_change: follow_other_tab())
@@ -58,6 +58,7 @@ pub fn open_tray(tray: Tray) {
   @tray = tray
 }
 
+// The notebook has all of this tab's own cuts, even those that couldn't be saved.
 fn follow_other_tab() {
   if @notebook.draft(@tray) != @kept_card { @stroke = none }
   for each_tray in Tray.all { @drafts.follow(@notebook.draft(each_tray)) }
