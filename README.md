@@ -49,6 +49,9 @@ The brief left these open, so they were decided here.
 - The eggs are colored during a stroke, but nothing is saved until it's let go, not even a win.
 - The day's egg goes by the reader's own date, and comes round again after as many days as the tray
   has eggs. The sheet moves on at midnight, and starts on the day that it's printed.
+- A device that wakes with the puzzle still in view may take a minute to notice that the day has
+  changed.
+- A winning cut that was left before its search ended is recorded when its tray is next opened.
 
 The owner decided these.
 
@@ -86,6 +89,11 @@ packing.stet, is the definition of a packing that they share.
   no other tray's. A spelling that's read as a winning card is never refused (win.stet,
   notebook.stet). Spelling a card, reading it and counting its lids are only tested, so no proof
   says that a saved win comes back.
+- A cut, an Undo or a Redo changes no other tray's cut or history in its tab, and saving a cut changes
+  no other tray's saved one. Noting the open tray or a win changes no saved cut. When a tab takes in
+  a saved cut that differs from its own, just that tray's history is emptied, and one that doesn't
+  differ changes nothing (drafts.stet, notebook.stet). Which cut Undo brings back, and that a tab
+  takes in another's cuts in time, are only tested.
 - A try by hand counts as packed exactly when it's a true packing, and no move changes or loses a
   lid. The wanted egg counts as covered exactly when a lid lies over it (packing.stet, attempt.stet).
 
@@ -106,10 +114,14 @@ takes.
   earns its star. That number isn't claimed to be the least possible.
 - That taps and strokes make the card that they should, which is compared with a plain model.
 - That a card's spelling, in a link or in storage, reads back as the same card, and that each tray's
-  cut and best come back. Also undo, two tabs at once, carrying over what an earlier version saved,
-  and that a win outlasts a browser that's killed three seconds later.
-- That a board keeps still during a drag, and that no list of keys covers a picture, in seven sizes
-  of window.
+  cut and best come back. Also carrying over what an earlier version saved, and that a win outlasts
+  a browser that's killed three seconds later.
+- That Undo and Redo bring back the right cuts. Two tabs on three trays are compared with a plain
+  model. A tab that has missed another's save, and one that can't save, are tried too.
+- That the table's date changes only when it's asked to, through midnights, prints, reloads and a
+  device's sleep, and that /index.html shows what / does.
+- That a board keeps still during a drag or when "Today" appears, and that no list of keys covers a
+  picture, in seven sizes of window.
 - That `is_packing` means what it should. The search is compared with a plain one that doesn't use
   it, on random sets for two small trays.
 - That the views show the right values, such as the verdicts for the lids that are on the board
@@ -129,9 +141,9 @@ It's all in site/src.
 |-|-|
 | grid, shape, tray, kit, packing | The definitions |
 | egg_set, search, survey, puzzle, win | The search, and what's concluded from it |
-| card, stroke, attempt, bounds, notebook | Cutting, packing by hand, and what's saved |
+| card, stroke, drafts, attempt, bounds, notebook | Cutting and undoing, packing by hand, and what's saved |
 | workshop, inspection | The state of the design screen, and the task that searches |
-| outline, drawing, words, keys | What the views share |
+| outline, drawing, words, keys, calendar | What the views share |
 | The rest | The views, starting from app.stet |
 
 The page uses Stet's look, icons, tabs, toasts, shortcuts and undo. It leaves out
