@@ -16,7 +16,9 @@ pub fn Drafts.new(notebook: Notebook) -> Drafts {
 pub fn Drafts.on(self, tray: Tray) -> read Draft { @by_tray[Int(tray)] }
 
 spec fn differ_only_on(tray: Tray, before: Drafts, after: Drafts) -> Bool {
-  every other: Tray { other == tray or identical(after.on(other), before.on(other)) }
+  every other: Tray {
+    other == tray or identical(after.on(other), before.on(other))
+  }
 }
 
 // Makes a change as one step. This and the next two return false if there was nothing to do.

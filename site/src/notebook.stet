@@ -30,7 +30,9 @@ pub fn Notebook.draft(self, tray: Tray) -> Card {
 }
 
 pub fn Notebook.keep_draft(edit self, card: Card) {
-  claim every name: Text { name == card.tray.name or @drafts.get(name) == (old @drafts).get(name) }
+  claim every name: Text {
+    name == card.tray.name or @drafts.get(name) == (old @drafts).get(name)
+  }
 
   @open_tray = card.tray.name
   @drafts[card.tray.name] = card.spelled()
