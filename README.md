@@ -6,7 +6,8 @@ your one set of lids has to be repacked to cover all the others.
 1. **Cut the lids.** Drag from a bare egg to draw a lid, or from a lid to grow it. Tap to uncover
    an egg. With the keys, the arrows move, Shift with an arrow drags, and Space taps.
 2. **Point at an egg.** Once just one egg is bare, the page searches for a packing round each egg,
-   and colors it green or red. Point at a green one to watch the lids move into place.
+   and colors it green or red. Point at a green one to watch the lids move into place. If some stay
+   red, "Nudge me" looks for a small change to your own lids that frees more.
 3. **Turn them all green,** and the set becomes a puzzle with a different egg for each day. Print
    it and cut it out, play it on the screen, or send its link to a friend.
 
@@ -65,6 +66,34 @@ The owner decided these.
 - **The table keeps its date until the player picks another.** Opening or reloading a puzzle starts
   at today. The heading says "Today's egg" only while that date is today, and otherwise there's a
   "Today" button. No change of date moves a lid.
+
+### Nudges
+
+- **When.** "Nudge me" is enabled only when the search has finished, some egg is red, and no stroke
+  is under way.
+- **What counts.** A nudge changes what's over one or two eggs of the cut as it lies, so it may move
+  the bare egg. The new cut has just one bare egg and the same letters, each still one connected lid
+  of at least the minimum size. It lets more eggs be left out than now, though some green ones may
+  turn red.
+- **Order.** The most eggs left out comes first, then the fewest eggs changed, then the new cut's
+  spelling in ASCII order, where a dot comes before A.
+- **Looking.** Nothing is offered, and the page doesn't say that there's no nudge, until every change
+  has been searched to the end. That should take under five seconds on the Flat. The rest of the page
+  keeps responding, and "Stop" ends the look with no answer.
+- **The offer.** Each egg that would change is marked on the cutting board, with its new letter or as
+  bare, and has a sentence, in reading order. "Another" shows the next nudge, and the first again
+  after the last. It's disabled when there's only one. "No thanks" puts the offer away.
+- **"Do it"** makes the change as one step for Undo. The new cut is saved and searched like any other,
+  exactly the promised number of eggs turn green, and a win counts like any other, star included.
+  Until then the cut, the colors, the packing, Undo, Redo and what's saved all stay as they are.
+- **Going stale.** An offer, the message that there's none, or a look under way ends the moment that
+  the cut changes by any means, or another tray or screen is opened here. Undo doesn't bring it back.
+  If another tab has changed this tray's cut, even one that this tab hasn't heard of yet, "Do it"
+  makes no change, and the board shows that tab's cut.
+- **Keys and screens.** All of it works by the keys without losing the focus, and a screen reader
+  reads the offer. The marks are plain on any color of lid, hide no lid's letter, and don't block a
+  drag. The cutting board doesn't move as an offer comes or goes, and on a phone it fits on the
+  screen together with the offer.
 
 ## What's proved
 
