@@ -135,6 +135,31 @@ pub fn Card.toggle(edit self, egg: Cell) {
   @marks[egg] = if beside.is_empty() { @unused_mark() } else { beside[0].mark }
 }
 
+// What's to be over one egg: a piece's mark, or none to leave it bare.
+pub data Change { key egg: Cell, mark: Int? }
+
+// Unlike a stroke, this gives no new mark to a part that's cut off. So before the result is kept,
+// check that each mark is still one piece.
+pub fn Card.changed(self, changes: [Change]) -> Card {
+  claim result.tray == @tray
+  claim every egg: Cell {
+    result.mark_at(egg) == match changes.last_where(change => change.egg == egg) {
+      some(change) => change.mark
+      none => @mark_at(egg)
+    }
+  }
+
+  var card = self
+  for change in changes {
+    match change.mark {
+      some(mark) => card.marks[change.egg] = mark
+      none => _ = card.marks.swap_remove(change.egg)
+    }
+  }
+
+  card
+}
+
 fn Card.uncover(edit self, egg: Cell) {
   if @marks.swap_remove(egg) is some(mark) { @separate(mark) }
 }

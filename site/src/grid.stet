@@ -15,6 +15,9 @@ pub fn Cell.times(self, factor: Int) -> Cell {
   Cell { row: @row * factor, column: @column * factor }
 }
 
+// In the order that one would read them.
+pub fn Cell.comes_before(self, other: Cell) -> Bool { (@row, @column) < (other.row, other.column) }
+
 // Two cells touch if they share a side. A corner isn't enough.
 pub fn Cell.touches(self, other: Cell) -> Bool {
   claim result == ((@row - other.row).abs() + (@column - other.column).abs() == 1)

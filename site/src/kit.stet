@@ -33,3 +33,5 @@ pub fn Kit.of(tray: Tray, pieces: [Piece]) -> Kit {
   if bare < 1 { fail Flaw.none_bare }
   Kit { tray, lids: pieces }
 }
+
+pub fn Kit.marks(self) -> List<Int> { @lids.map(lid => lid.mark) }
