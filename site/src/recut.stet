@@ -20,21 +20,51 @@ fn single_changes(card: Card) -> List<Change> {
 
   eggs = card.tray.eggs()
   marks = Set.of(eggs.map(egg => card.mark_at(egg)) + [none]).keys()
-  eggs
-    .flat_map(egg => marks.map(mark => Change { egg, mark }))
-    .filter(change => change.mark != card.mark_at(change.egg))
+  prove every mark: Int? {
+    marks.has(mark) == (mark is none or any egg in eggs { card.mark_at(egg) == mark })
+  }
+
+  all = eggs.flat_map(egg => marks.map(mark => Change { egg, mark }))
+  prove every change: Change {
+    all.has(change) == (eggs.has(change.egg) and marks.has(change.mark))
+  }
+
+  all.filter(change => change.mark != card.mark_at(change.egg))
 }
 
 pub fn small_changes(card: Card) -> List<List<Change>> {
-  claim every changes: List<Change> { result.has(changes) == is_small(card, changes) }
+  claim every changes in result { is_small(card, changes) }
+  claim every changes: List<Change> {
+    if is_small(card, changes) { result.has(changes) }
+  }
 
   singles = single_changes(card)
   var all = List<List<Change>>()
-  for first in singles {
-    all.push([first])
-    for second in singles {
-      if first.egg.comes_before(second.egg) { all.push([first, second]) }
+  for done, first in singles {
+    invariant every changes in all { is_small(card, changes) }
+    invariant every changes: List<Change> {
+      if is_small(card, changes) and singles[..done].has(changes[0]) { all.has(changes) }
     }
+
+    all.append(starting_with(first, singles))
+  }
+
+  all
+}
+
+fn starting_with(first: Change, singles: [Change]) -> List<List<Change>> {
+  claim every changes: List<Change> {
+    result.has(changes)
+      == (changes == [first]
+        or (changes.size == 2
+          and changes[0] == first
+          and singles.has(changes[1])
+          and first.egg.comes_before(changes[1].egg)))
+  }
+
+  var all: List<List<Change>> = [[first]]
+  for second in singles {
+    if first.egg.comes_before(second.egg) { all.push([first, second]) }
   }
 
   all
