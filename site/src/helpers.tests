@@ -1,3 +1,4 @@
+import random
 import ./card { Card }
 import ./grid { Cell }
 import ./kit { Kit }
@@ -23,4 +24,22 @@ pub fn card_of(tray: Tray, spelling: Str) -> Card {
 
 pub fn kit_of(tray: Tray, spelling: Str) -> Kit {
   card_of(tray, spelling).kit() catch _ { panic("{spelling} isn't a kit") }
+}
+
+// Grows two or three pieces at random until they make a kit.
+pub fn random_card(tray: Tray, seed: Int) -> Card {
+  var rng = random.new(seed)
+  loop {
+    var eggs = tray.eggs(), card = Card(tray)
+    rng.shuffle(edit eggs)
+    marks = eggs[..2 + rng.below(2)].map(egg => card.begin(egg))
+    for _ in 0..12 {
+      for egg in eggs[..eggs.size - 1] {
+        if card.mark_at(egg) is none { card.grow(marks[rng.below(marks.size)], egg) }
+      }
+    }
+
+    _ = card.kit() catch _ { continue }
+    return card
+  }
 }

@@ -70,6 +70,11 @@ pub spec fn frees_every_egg(kit: Kit) -> Bool {
   }
 }
 
+// How many eggs the kit can be packed round.
+pub spec fn eggs_freed(kit: Kit) -> Int {
+  kit.tray.eggs().count(egg => any poses: List<Pose> { is_packing(kit, egg, poses) })
+}
+
 // The cells that a shape lies on.
 pub fn placed(shape: Shape, pose: Pose) -> List<Cell> {
   claim result.size == shape.cells.size

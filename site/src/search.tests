@@ -1,6 +1,4 @@
-import random
-import ./card { Card }
-import ./helpers { at, kit_of }
+import ./helpers { at, kit_of, random_card }
 
 // Draws the tray, with o for an egg that can be left out and x for one that can't.
 fn outcome(kit: Kit) -> Text {
@@ -57,28 +55,11 @@ fn can_cover(bare: Set<Cell>, lids: [List<Cell>]) -> Bool {
 
 test "the search agrees with the plain way, however the card is cut" (seed: u32) {
   tray: Tray = if seed % 2 == 0 { :dozen } else { :square }
-  kit = random_kit(tray, seed)
+  kit = random_card(tray, seed).kit()
   packer = Packer(kit)
   lids = kit.lids.map(lid => lid.shape.cells).sorted_by(cells => -cells.size)
   for spare in tray.eggs() {
     bare = Set.of(tray.eggs().filter(egg => egg != spare))
     expect (packer.pack(spare) is not none) == can_cover(bare, lids)
-  }
-}
-
-// Grows two or three pieces at random until they make a kit.
-fn random_kit(tray: Tray, seed: Int) -> Kit {
-  var rng = random.new(seed)
-  loop {
-    var eggs = tray.eggs(), card = Card(tray)
-    rng.shuffle(edit eggs)
-    marks = eggs[..2 + rng.below(2)].map(egg => card.begin(egg))
-    for _ in 0..12 {
-      for egg in eggs[..eggs.size - 1] {
-        if card.mark_at(egg) is none { card.grow(marks[rng.below(marks.size)], egg) }
-      }
-    }
-
-    return card.kit() catch _ { continue }
   }
 }
