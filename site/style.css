@@ -62,6 +62,11 @@ h1 { font-size: clamp(1.75rem, 4vw, 2.4rem); }
 .panel [role="status"] { min-height: 2lh; text-align: center; text-wrap: balance; }
 .panel > .row { --gap: 0.25rem; justify-content: center; }
 
+/* Whatever there is to say of a nudge takes the place of the cut's summary. */
+.below-board { display: grid; }
+.below-board > * { grid-area: 1 / 1; }
+.below-board:has(#nudge p) > #cutting-status { visibility: hidden; }
+
 /* A board's cursor and its list of keys only show for someone who's using the keyboard. */
 .board { position: relative; }
 .picture { border-radius: 1.5rem; }

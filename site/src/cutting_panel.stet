@@ -4,6 +4,8 @@ import ./card { letter }
 import ./drawing { Carton, Egg, Lid, Picture, Ring, cell_under }
 import ./grid { Cell }
 import ./keys { arrow_step }
+import ./nudge_box { NudgeBox }
+import ./nudging
 import ./packing { Pose }
 import ./words { card_summary, place_name }
 import ./workshop
@@ -16,7 +18,10 @@ pub view CuttingPanel() {
       <strong>"Each lid covers at least {workshop.tray.min_lid}."</strong>
     </p>
     <div class="board"><CuttingBoard/></div>
-    <p id="cutting-status" role="status">{card_summary(workshop.card)}</p>
+    <div class="below-board">
+      <p id="cutting-status" role="status">{card_summary(workshop.card)}</p>
+      <NudgeBox/>
+    </div>
     <div class="row">
       <button
         class="small ghost"
@@ -34,6 +39,9 @@ pub view CuttingPanel() {
       </button>
       <button class="small ghost" disabled={workshop.card.is_blank()} on.click={workshop.clear()}>
         <Icon name={icons.eraser}/>"Clear"
+      </button>
+      <button id="nudge-me" class="small" disabled={not nudging.can_look} on.click={nudging.look()}>
+        "Nudge me"
       </button>
     </div>
   </section>

@@ -34,4 +34,5 @@ pub fn verdict(egg: Cell) -> Verdict {
 
 pub live green_count = workshop.tray.eggs().count(egg => verdict(egg) is :green(_))
 pub live red_count = workshop.tray.eggs().count(egg => verdict(egg) is :red)
+pub live is_finished = @green_count + @red_count == workshop.tray.egg_count()
 pub live is_won = @survey is some(survey) and workshop.kit is some(kit) and survey.is_won(kit)

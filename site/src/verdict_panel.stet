@@ -86,7 +86,7 @@ fn look_of(verdict: Verdict) -> Look {
 fn tally() -> Text {
   count = workshop.tray.egg_count()
   if workshop.kit is none { return "Every egg is undecided until the lids are ready." }
-  if inspection.green_count + inspection.red_count < count { return "Searching…" }
+  if not inspection.is_finished { return "Searching…" }
   if inspection.is_won { return "All {egg_total(count)} can be left out!" }
   "{inspection.green_count} of {egg_total(count)} can be left out. Reshape the lids to free the other {inspection.red_count}."
 }

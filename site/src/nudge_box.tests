@@ -1,0 +1,192 @@
+import test_tabs { BrowserTab, css, open_tab, wait }
+import ./helpers { at }
+import ./screen { cut, drawn_lids, drawn_verdicts, open_searched, point }
+import ./tray { Tray }
+
+with test_tabs
+
+const board = "#cutting-board"
+const storage_key = "one-egg-over"
+const first_cut = "AABB-A.BB-ACCC"
+
+const first_offer: List<Text> = [
+  "Nudge 1 of 21",
+  "Give row 1, column 3 to A. Then 12 of 12 eggs can be left out.",
+]
+
+const flat_cut = "AABBBB-AAABBB-ACCBD.-CCCCDD-CCCDDD"
+const looking = "Looking for a nudge…"
+
+const no_nudge =
+  "No change to one or two eggs frees more. Try a bigger change, or cut from another layout."
+
+fn notebook_with(tray: Tray, spelling: Str) -> Text {
+  "\{\"open_tray\":\"{tray.name}\",\"drafts\":\{\"{tray.name}\":\"{spelling}\"}}"
+}
+
+// Opens the page on a cut, and waits for the search to end.
+fn open_on(tray: Tray, spelling: Str) -> BrowserTab {
+  tab = open_tab("/")
+  tab.store(:unsent, storage_key, notebook_with(tray, spelling))
+  tab.reload()
+  wait(1s)
+  tab
+}
+
+fn ask(tab: BrowserTab) {
+  tab.click("Nudge me")
+  wait(1s)
+}
+
+fn said(tab: BrowserTab) -> List<Text> { tab.texts(css("#nudge [role='status'] p")) }
+
+fn shows_nothing(tab: BrowserTab) -> Bool {
+  said(tab).is_empty() and tab.count(css("#nudge button")) == 0
+}
+
+fn green_count(tab: BrowserTab) -> Int { tab.count(css("#verdict-board .green")) }
+
+test "Nudge me is disabled without a red egg" {
+  expect open_on(:square, "").is_disabled("Nudge me")
+  expect open_on(:dozen, "AAAA-A.BB-ABBB").is_disabled("Nudge me")
+  expect open_on(:dozen, "AAAB-A.BB-AACC").is_disabled("Nudge me")
+}
+
+test "Nudge me is disabled until the search ends, and during a stroke" {
+  tab = open_tab("/")
+  wait(110ms)
+  expect drawn_verdicts(tab, :dozen) == "oooo-x???-????"
+  expect tab.is_visible("Searching…") and tab.is_disabled("Nudge me")
+  wait(1s)
+  expect tab.is_enabled("Nudge me")
+  point(tab, board, at(0, 0))
+  tab.pointer_down()
+  expect tab.is_disabled("Nudge me")
+  tab.press("escape")
+  expect tab.is_enabled("Nudge me")
+}
+
+test "looking, Another and No thanks change no cut, color, packing, history or save" {
+  tab = open_searched()
+  for label in ["Clear", "Undo"] { tab.click(label) }
+  wait(1s)
+  saved = tab.stored(:unsent, storage_key)
+  packing = drawn_lids(tab, "#packing-board", :dozen)
+  for label in ["Nudge me", "Another", "No thanks"] {
+    tab.click(label)
+    wait(1s)
+    expect shows_nothing(tab) == (label == "No thanks")
+    expect drawn_lids(tab, board, :dozen) == first_cut
+    expect drawn_verdicts(tab, :dozen) == "oooo-xoox-oooo"
+    expect drawn_lids(tab, "#packing-board", :dozen) == packing
+    expect tab.is_disabled("Undo") and tab.is_enabled("Redo")
+    expect tab.stored(:unsent, storage_key) == saved
+  }
+}
+
+test "Another goes through the nudges in order, and then begins again" {
+  tab = open_on(:fifteen, "AABCC-A.BCC-AABBC")
+  expect green_count(tab) == 10
+  ask(tab)
+  offers = [
+    "Give row 2, column 2 to A. Uncover row 3, column 4. Then 13 of 15 eggs can be left out.",
+    "Give row 3, column 1 to B. Give row 3, column 2 to B. Then 12 of 15 eggs can be left out.",
+    "Give row 1, column 1 to B. Give row 1, column 2 to B. Then 12 of 15 eggs can be left out.",
+  ]
+
+  for i in [0, 1, 2, 0] {
+    expect said(tab) == ["Nudge {i + 1} of 3", offers[i]]
+    tab.click("Another")
+  }
+}
+
+test "Another is disabled when there's only one nudge" {
+  tab = open_on(:dozen, "AABB-AABB-AAB.")
+  ask(tab)
+  expect said(tab)[0] == "Nudge 1 of 1" and tab.is_disabled("Another")
+}
+
+test "the page says when no change frees more" {
+  (tray, spelling, green) =
+    each((Tray.score, "AAAAA-BBACC-BBACC-AAA.C", 16), (Tray.dozen, "AAA.-AAAB-ABBB", 10))
+  tab = open_on(tray, spelling)
+  expect green_count(tab) == green
+  tab.click("Nudge me")
+  expect said(tab) == [looking]
+  wait(1s)
+  expect said(tab) == [no_nudge] and tab.count(css("#nudge button")) == 0
+}
+
+test "Stop, Clear and another tray each end a look with no answer" {
+  set_time_limit(2m)
+  tab = open_on(:flat, flat_cut)
+  for (ending, way_back) in [("Stop", "Flat"), ("Clear", "Undo"), ("Crate", "Flat")] {
+    tab.click("Nudge me")
+    expect said(tab) == [looking]
+    tab.click(ending)
+    expect shows_nothing(tab)
+    wait(10s)
+    expect shows_nothing(tab)
+    tab.click(way_back)
+    wait(10s)
+    expect shows_nothing(tab) and drawn_lids(tab, board, :flat) == flat_cut
+  }
+}
+
+test "no look, offer or message outlasts a change of cut, tray or screen, or comes back" {
+  set_time_limit(2m)
+  (spelling, time) = each((first_cut, 0s), (first_cut, 1s), ("AAA.-AAAB-ABBB", 1s))
+  tab = open_tab("/?lids=AAAA-A.BB-ABBB&tray=dozen")
+  tab.store(:unsent, storage_key, notebook_with(:dozen, spelling))
+  tab.click("Cut your own lids")
+  for way in ["tap", "stroke", "redo", "tray", "screen"] {
+    wait(1s)
+    tab.click("Nudge me")
+    wait(time)
+    expect not shows_nothing(tab)
+    match way {
+      "tap" => cut(tab, [at(0, 0)])
+      "stroke" => {
+        point(tab, board, at(1, 3))
+        tab.pointer_down()
+        point(tab, board, at(1, 0))
+      }
+      "redo" => tab.click("Redo")
+      "tray" => tab.click("Square")
+      else => tab.back()
+    }
+
+    expect shows_nothing(tab)
+    match way {
+      "stroke" => {
+        tab.press("escape")
+        tab.pointer_up()
+      }
+      "tray" => tab.click("Dozen")
+      "screen" => tab.forward()
+      else => tab.click("Undo")
+    }
+
+    wait(1s)
+    expect shows_nothing(tab) and drawn_lids(tab, board, :dozen) == spelling
+  }
+}
+
+test "an offer outlasts a stroke that changes nothing" {
+  tab = open_searched()
+  ask(tab)
+  cut(tab, [at(0, 0), at(0, 1)])
+  expect said(tab) == first_offer
+}
+
+test "another tab ends an offer by changing its tray, and by no other" {
+  first = open_searched()
+  ask(first)
+  second = open_tab("/")
+  second.click("Square")
+  cut(second, [at(3, 0), at(3, 3)])
+  expect said(first) == first_offer
+  second.click("Dozen")
+  second.click("Clear")
+  expect shows_nothing(first) and drawn_lids(first, board, :dozen) == "....-....-...."
+}
