@@ -2,6 +2,7 @@
 import extra/undo
 import ./card { Card }
 import ./notebook { Notebook }
+import ./nudge { Nudge }
 import ./tray { Tray }
 
 pub data Draft { card: Card, history: undo.History<Card> = undo.History<Card>.new() }
@@ -21,7 +22,7 @@ spec fn differ_only_on(tray: Tray, before: Drafts, after: Drafts) -> Bool {
   }
 }
 
-// Makes a change as one step. This and the next two return false if there was nothing to do.
+// Makes a change as one step. This and the next three return false if there was nothing to do.
 pub fn Drafts.replace(edit self, card: Card) -> Bool {
   claim differ_only_on(card.tray, old self, self)
 
@@ -30,6 +31,18 @@ pub fn Drafts.replace(edit self, card: Card) -> Bool {
   draft.history.record(draft.card)
   draft.card = card
   true
+}
+
+// A nudge changes only the cut that it was for.
+pub fn Drafts.take_nudge(edit self, nudge: Nudge) -> Bool {
+  claim differ_only_on(nudge.card.tray, old self, self)
+  claim if (old self).on(nudge.card.tray).card == nudge.card {
+    @on(nudge.card.tray).card == nudge.cut
+  } else {
+    not result and identical(self, old self)
+  }
+
+  @on(nudge.card.tray).card == nudge.card and @replace(nudge.cut)
 }
 
 pub fn Drafts.undo(edit self, tray: Tray) -> Bool {

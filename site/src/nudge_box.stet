@@ -44,7 +44,8 @@ pub view NudgeBox() {
       }
     </div>
     <div class="row">
-      if nudging.answer is some(:offer(nudges, _)) {
+      if nudging.answer is some(:offer(nudges, shown)) {
+        <button class="small primary" on.click={workshop.take_nudge(nudges[shown])}>"Do it"</button>
         <button class="small" disabled={nudges.size == 1} on.click={nudging.show_another()}>
           "Another"
         </button>

@@ -1,4 +1,4 @@
-import test_tabs { BrowserTab, css, open_tab, wait }
+import test_tabs { BrowserTab, TabStorageArea, css, open_tab, wait }
 import ./helpers { at }
 import ./screen { cut, drawn_lids, drawn_verdicts, open_searched, point }
 import ./tray { Tray }
@@ -189,4 +189,92 @@ test "another tab ends an offer by changing its tray, and by no other" {
   second.click("Dozen")
   second.click("Clear")
   expect shows_nothing(first) and drawn_lids(first, board, :dozen) == "....-....-...."
+}
+
+test "Do it makes the nudge that's shown, as one step, and its win is recorded" {
+  tab = open_searched()
+  ask(tab)
+  expect said(tab) == first_offer and tab.texts(css("#record-dozen")) == ["12 eggs"]
+  tab.click("Another")
+  expect said(tab)
+    == ["Nudge 2 of 21", "Give row 3, column 1 to C. Then 12 of 12 eggs can be left out."]
+  tab.click("Do it")
+  expect shows_nothing(tab) and drawn_lids(tab, board, :dozen) == "AABB-A.BB-CCCC"
+  wait(1s)
+  expect tab.texts(css("#record-dozen")) == ["Won with 3 lids"]
+  tab.click("Undo")
+  wait(1s)
+  expect drawn_lids(tab, board, :dozen) == first_cut
+  expect shows_nothing(tab) and tab.is_disabled("Undo")
+}
+
+test "a nudge may turn green eggs red, and its cut outlasts a reload" {
+  tab = open_on(:fifteen, "AABCC-A.BCC-AABBC")
+  before = drawn_verdicts(tab, :fifteen)
+  expect before[7] == 'o' and before[9] == 'o'
+  ask(tab)
+  for label in ["Another", "Another", "Another", "Do it"] { tab.click(label) }
+  wait(1s)
+  expect drawn_verdicts(tab, :fifteen) == "ooooo-oxoxo-ooooo"
+  tab.reload()
+  expect drawn_lids(tab, board, :fifteen) == "AABCC-AABCC-AAB.C"
+}
+
+test "two nudges take the Flat from two green eggs to a win, with no star" {
+  set_time_limit(2m)
+  tab = open_on(:flat, flat_cut)
+  expect green_count(tab) == 2
+  ask(tab)
+  expect said(tab) == [
+    "Nudge 1 of 118",
+    "Give row 1, column 3 to A. Give row 5, column 4 to C. Then 26 of 30 eggs can be left out.",
+  ]
+
+  tab.click("Do it")
+  wait(1s)
+  expect green_count(tab) == 26
+  ask(tab)
+  expect said(tab) == [
+    "Nudge 1 of 3",
+    "Give row 3, column 2 to A. Give row 4, column 2 to A. Then 30 of 30 eggs can be left out.",
+  ]
+
+  tab.click("Do it")
+  wait(1s)
+  expect drawn_lids(tab, board, :flat) == "AAABBB-AAABBB-AACBD.-CACCDD-CCCCDD"
+  expect tab.texts(css("#record-flat")) == ["Won with 4 lids"] and tab.count(css(".star")) == 0
+}
+
+test "a nudge that wins at par earns the star, even when nothing can be saved" {
+  tab = open_on(:dozen, "AABB-AABB-AAB.")
+  tab.set_storage_full(each(false, true))
+  ask(tab)
+  tab.click("Do it")
+  wait(1s)
+  expect drawn_lids(tab, board, :dozen) == "AAAA-AABB-AAB."
+  expect tab.count(css("#record-dozen .star")) == 1
+}
+
+// An earlier version's tab saves in :local.
+test "Do it gives way to a cut that this tab hasn't heard of yet" {
+  tab = open_searched()
+  ask(tab)
+  area: TabStorageArea = each(:unsent, :local)
+  tab.store(area, storage_key, notebook_with(:dozen, "....-AAAA-...."), is_heard: false)
+  tab.click("Do it")
+  expect drawn_lids(tab, board, :dozen) == "....-AAAA-...."
+  expect shows_nothing(tab) and tab.is_disabled("Undo")
+  tab.reload()
+  expect drawn_lids(tab, board, :dozen) == "....-AAAA-...."
+}
+
+test "Do it goes ahead after an unheard cut on another tray, and keeps that too" {
+  tab = open_searched()
+  ask(tab)
+  tab.store(:unsent, storage_key, notebook_with(:fifteen, "AAA..-.....-....."), is_heard: false)
+  tab.click("Do it")
+  tab.reload()
+  expect drawn_lids(tab, board, :dozen) == "AAAB-A.BB-ACCC"
+  tab.click("Fifteen")
+  expect drawn_lids(tab, board, :fifteen) == "AAA..-.....-....."
 }

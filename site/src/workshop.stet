@@ -5,6 +5,7 @@ import ./drafts { Drafts }
 import ./grid { Cell }
 import ./kit { Kit }
 import ./notebook { Notebook }
+import ./nudge { Nudge }
 import ./stroke { Stroke }
 import ./tray { Tray }
 import ./win { Win }
@@ -64,9 +65,11 @@ fn follow_other_tab() {
   for each_tray in Tray.all { @drafts.follow(@notebook.draft(each_tray)) }
 }
 
-// Another tab may have made a cut that this one hasn't heard of yet, which Undo mustn't wipe out.
+// Another tab may have made a cut that this one hasn't heard of yet, which neither Undo nor a nudge
+// may wipe out.
 fn begin_change() {
   @stroke = none
+  @earlier.read_again()
   @saved.read_again()
 }
 
@@ -77,6 +80,11 @@ pub fn replace_card(changed: Card) {
 }
 
 pub fn clear() { replace_card(Card(@tray)) }
+
+pub fn take_nudge(nudge: Nudge) {
+  begin_change()
+  if @drafts.take_nudge(nudge) { save() }
+}
 
 pub fn undo_change() {
   begin_change()
