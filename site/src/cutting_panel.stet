@@ -5,6 +5,7 @@ import ./drawing { Carton, Egg, Lid, Picture, Ring, cell_under }
 import ./grid { Cell }
 import ./keys { arrow_step }
 import ./nudge_box { NudgeBox }
+import ./nudge_mark { NudgeMark }
 import ./nudging
 import ./packing { Pose }
 import ./words { card_summary, place_name }
@@ -105,6 +106,9 @@ view CuttingBoard() {
 
     if workshop.stroke_tip is some(tip) and tray.has(tip) { <Ring at={tip}/> }
     <Ring at={@cursor} class="cursor"/>
+    if nudging.offered is some(nudge) {
+      for change in nudge.changes { <NudgeMark change={change}/> }
+    }
   </Picture>
   <p id="cutting-keys" class="keys">"Arrows move, Shift with an arrow drags, and Space taps."</p>
   <p class="sr-only" aria-live="polite">

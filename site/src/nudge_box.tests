@@ -41,7 +41,18 @@ fn ask(tab: BrowserTab) {
 fn said(tab: BrowserTab) -> List<Text> { tab.texts(css("#nudge [role='status'] p")) }
 
 fn shows_nothing(tab: BrowserTab) -> Bool {
-  said(tab).is_empty() and tab.count(css("#nudge button")) == 0
+  said(tab).is_empty() and tab.count(css("#nudge button, .nudge-mark")) == 0
+}
+
+// Spells the marks on the board, with a dot for an egg that would be bare, and _ for no mark.
+fn drawn_marks(tab: BrowserTab, tray: Tray) -> Text {
+  symbols = tray.eggs().map(egg => {
+    mark = "{board} .nudge-mark[transform='translate({egg.column * 100} {egg.row * 100})']"
+    if tab.count(css(mark)) == 0 { return "_" }
+    tab.texts(css("{mark} text")).join("") + ".".repeat(tab.count(css("{mark} .bare")))
+  })
+
+  symbols.chunks(tray.columns).map(row => row.join("")).join("-")
 }
 
 fn green_count(tab: BrowserTab) -> Int { tab.count(css("#verdict-board .green")) }
@@ -94,8 +105,9 @@ test "Another goes through the nudges in order, and then begins again" {
     "Give row 1, column 1 to B. Give row 1, column 2 to B. Then 12 of 15 eggs can be left out.",
   ]
 
+  marks = ["_____-_A___-___._", "_____-_____-BB___", "BB___-_____-_____"]
   for i in [0, 1, 2, 0] {
-    expect said(tab) == ["Nudge {i + 1} of 3", offers[i]]
+    expect said(tab) == ["Nudge {i + 1} of 3", offers[i]] and drawn_marks(tab, :fifteen) == marks[i]
     tab.click("Another")
   }
 }
@@ -185,7 +197,7 @@ test "another tab ends an offer by changing its tray, and by no other" {
   second = open_tab("/")
   second.click("Square")
   cut(second, [at(3, 0), at(3, 3)])
-  expect said(first) == first_offer
+  expect said(first) == first_offer and drawn_marks(first, :dozen) == "__A_-____-____"
   second.click("Dozen")
   second.click("Clear")
   expect shows_nothing(first) and drawn_lids(first, board, :dozen) == "....-....-...."
@@ -277,4 +289,14 @@ test "Do it goes ahead after an unheard cut on another tray, and keeps that too"
   expect drawn_lids(tab, board, :dozen) == "AAAB-A.BB-ACCC"
   tab.click("Fifteen")
   expect drawn_lids(tab, board, :fifteen) == "AAA..-.....-....."
+}
+
+test "a drag that begins on a mark goes to the lid under it" {
+  tab = open_searched()
+  ask(tab)
+  tab.point_at(css(board), 232.0, -32.0)
+  tab.pointer_down()
+  point(tab, board, at(0, 1))
+  tab.pointer_up()
+  expect drawn_lids(tab, board, :dozen) == "ABBB-A.BB-ACCC" and shows_nothing(tab)
 }
