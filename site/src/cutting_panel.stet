@@ -4,7 +4,7 @@ import ./card { letter }
 import ./drawing { Carton, Egg, Lid, Picture, Ring, cell_under }
 import ./grid { Cell }
 import ./keys { arrow_step }
-import ./nudge_box { NudgeBox }
+import ./nudge_box { NudgeBox, focus_in_place }
 import ./nudge_mark { NudgeMark }
 import ./nudging
 import ./packing { Pose }
@@ -12,6 +12,11 @@ import ./words { card_summary, place_name }
 import ./workshop
 
 pub view CuttingPanel() {
+  fn ask() {
+    nudging.look()
+    focus_in_place("#nudge")
+  }
+
   <section class="panel cutting" aria-labelledby="cutting-title">
     <h2 id="cutting-title">"Cut the lids"</h2>
     <p class="muted">
@@ -41,7 +46,7 @@ pub view CuttingPanel() {
       <button class="small ghost" disabled={workshop.card.is_blank()} on.click={workshop.clear()}>
         <Icon name={icons.eraser}/>"Clear"
       </button>
-      <button id="nudge-me" class="small" disabled={not nudging.can_look} on.click={nudging.look()}>
+      <button id="nudge-me" class="small" disabled={not nudging.can_look} on.click={ask()}>
         "Nudge me"
       </button>
     </div>

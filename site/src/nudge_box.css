@@ -1,8 +1,7 @@
-#nudge { display: grid; gap: 0.25rem; border-radius: var(--radius); }
+#nudge { display: grid; grid-template-rows: 1fr auto; gap: 0.25rem; border-radius: var(--radius); }
 .row { --gap: 0.5rem; justify-content: center; }
 p { margin: 0; }
 p > span { display: inline-block; }
 
-/* This is room for the longest offer. */
-#nudge.roomy { grid-template-rows: 1fr 2rem; }
-#nudge.roomy > #nudge-status { min-height: 4lh; line-height: 1.35; }
+/* There's always room for an offer's words, so its buttons come no lower than "Nudge me" was. */
+#nudge-status { min-height: 4lh; font-size: 0.875rem; line-height: 1.35; }

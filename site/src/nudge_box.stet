@@ -1,4 +1,6 @@
 // What a look for a nudge has come to, and the buttons that answer it.
+import browser
+import page
 import ./card { Change, letter }
 import ./nudge { Nudge }
 import ./nudging
@@ -6,14 +8,13 @@ import ./words { egg_total, place_name }
 import ./workshop
 
 pub view NudgeBox() {
-  var is_roomy = false
+  var held_height = 0.0
 
-  // The room is kept after an offer has gone. Giving it back would shorten the page, and if that's
-  // scrolled to its end, the board would slide.
-  task make_room {
-    run while nudging.is_looking
+  // The room is kept after an offer has gone, or Undo and Clear would jump under the pointer.
+  task hold_height {
+    run while nudging.is_showing
 
-    @is_roomy = true
+    await page.watch_rect("#nudge", box => @held_height = box?.height else 0.0)
   }
 
   // A card includes its tray, and the view goes with its screen.
@@ -24,7 +25,19 @@ pub view NudgeBox() {
     await until false
   }
 
-  <div id="nudge" class.roomy={@is_roomy} role="group" aria-label="Nudge">
+  // A button that's disabled would drop the focus, as when Undo is pressed while it's there.
+  task catch_focus {
+    run while not nudging.can_look
+
+    if page.exists("#nudge-me:focus") { focus_in_place("#nudge") }
+  }
+
+  fn dismiss() {
+    nudging.put_away()
+    focus_in_place("#nudge-me")
+  }
+
+  <div id="nudge" style.min-height="{@held_height}px" role="group" aria-label="Nudge" tabindex="-1">
     <div id="nudge-status" role="status">
       if nudging.is_looking { <p>"Looking for a nudge…"</p> }
       match nudging.answer {
@@ -53,12 +66,17 @@ pub view NudgeBox() {
 
       // These are one button, so that a Stop that comes too late still puts the offer away.
       if nudging.is_looking or nudging.answer is some(:offer(_, _)) {
-        <button class="small" on.click={nudging.put_away()}>
+        <button class="small" on.click={dismiss()}>
           if nudging.is_looking { "Stop" } else { "No thanks" }
         </button>
       }
     </div>
   </div>
+}
+
+// Window.focus may scroll the page, and so move the board.
+pub fn focus_in_place(selector: Str) {
+  document.query_selector(selector)?.focus(prevent_scroll: true)
 }
 
 fn sentences(nudge: Nudge) -> List<Text> {

@@ -1,4 +1,4 @@
-import test_tabs { BrowserTab, TabStorageArea, css, open_tab, wait }
+import test_tabs { BrowserTab, TabStorageArea, css, open_blank_tab, open_tab, wait }
 import ./helpers { at }
 import ./screen { cut, drawn_lids, drawn_verdicts, open_searched, point }
 import ./tray { Tray }
@@ -299,4 +299,112 @@ test "a drag that begins on a mark goes to the lid under it" {
   point(tab, board, at(0, 1))
   tab.pointer_up()
   expect drawn_lids(tab, board, :dozen) == "ABBB-A.BB-ACCC" and shows_nothing(tab)
+}
+
+fn press_all(tab: BrowserTab, keys: Str) {
+  for key in keys.words() { tab.press(key) }
+}
+
+test "a nudge can be stopped, refused and made by the keys, and the focus is never lost" {
+  tab = open_searched()
+  tab.press_in("Nudge me", "enter")
+  press_all(tab, "tab")
+  expect tab.is_focused("Stop")
+  press_all(tab, "enter")
+  expect shows_nothing(tab) and tab.is_focused("Nudge me")
+  press_all(tab, "enter tab")
+  wait(1s)
+  expect said(tab) == first_offer and tab.is_focused("No thanks")
+  press_all(tab, "space")
+  expect shows_nothing(tab) and tab.is_focused("Nudge me")
+  press_all(tab, "space")
+  wait(1s)
+  press_all(tab, "tab tab enter")
+  expect said(tab)[0] == "Nudge 2 of 21" and tab.is_focused("Another")
+  press_all(tab, "shift+tab enter")
+  expect drawn_lids(tab, board, :dozen) == "AABB-A.BB-CCCC" and tab.is_focused(css("#nudge"))
+  press_all(tab, "ctrl+z")
+  expect drawn_lids(tab, board, :dozen) == first_cut
+}
+
+test "the focus stays by the board when its button goes, or is disabled" {
+  tab = open_on(:dozen, "AAA.-AAAB-ABBB")
+  tab.press_in("Nudge me", "enter")
+  tab.press("tab")
+  wait(1s)
+  expect said(tab) == [no_nudge] and tab.is_focused(css("#nudge"))
+  for label in ["Do it", "Another", "No thanks", "Nudge me"] {
+    tab.store(:unsent, storage_key, notebook_with(:dozen, first_cut))
+    wait(1s)
+    ask(tab)
+    tab.focus(label)
+    tab.store(:unsent, storage_key, notebook_with(:dozen, "....-AAAA-...."))
+    wait(1s)
+    expect shows_nothing(tab) and tab.is_focused(css("#nudge"))
+  }
+}
+
+test "an answer doesn't take the focus from someone who has gone elsewhere" {
+  tab = open_searched()
+  tab.click("Nudge me")
+  tab.press_in("Eggs to point at", "right")
+  expect said(tab) == [looking]
+  expect tab.texts(css("#packing-status")) == ["This leaves out the egg in row 1, column 2."]
+  wait(1s)
+  expect said(tab) == first_offer and tab.is_focused("Eggs to point at")
+}
+
+// The Crate's board is the tallest, and this cut's first nudge has three sentences.
+fn open_crate(width: Int, height: Int, has_touch: Bool) -> BrowserTab {
+  tab = open_blank_tab()
+  if has_touch { tab.add_touch_screen() }
+  tab.resize(width, height)
+  tab.visit("/")
+  tab.store(:unsent, storage_key, notebook_with(:crate, "AAABB-AAABB-CC.BB-CCDDD-CCDDD"))
+  tab.reload()
+  wait(1s)
+  tab
+}
+
+test "the board keeps still as an offer comes and goes, and both fit in the window" {
+  set_time_limit(2m)
+  (width, height, has_touch) = each(
+    (320, 568, true),
+    (390, 664, true),
+    (360, 640, false),
+    (900, 650, true),
+    (1280, 600, false),
+  )
+  tab = open_crate(width, height, has_touch)
+
+  // "Nudge me" is only just in sight.
+  button = tab.bounding_box("Nudge me")
+  tab.scroll_by(css("h1"), 0.0, button.y + button.height - F64(height - 2))
+  start = tab.bounding_box(css(board))
+  tab.click("Nudge me")
+  expect said(tab) == [looking] and tab.bounding_box(css(board)) == start
+  wait(1s)
+  offer = tab.bounding_box(css("#nudge"))
+  expect tab.count(css("#nudge span")) == 3 and not tab.overflows_horizontally(css(".cutting"))
+  expect 0.0 <= start.y and not offer.overlaps(start) and offer.y + offer.height <= F64(height)
+  for label in ["Another", "No thanks"] {
+    expect tab.bounding_box(css(board)) == start
+    tab.click(label)
+  }
+
+  expect shows_nothing(tab) and tab.bounding_box(css(board)) == start
+}
+
+test "the board keeps still as an offer goes from a page that's scrolled to its end" {
+  set_time_limit(2m)
+  (width, height) = each((360, 1000), (1280, 600))
+  tab = open_crate(width, height, false)
+  ask(tab)
+  tab.scroll_by(css("h1"), 0.0, 2000.0)
+  still = css("{board}, #nudge-me")
+  start = tab.bounding_boxes(still)
+  tab.click(each("No thanks", "Do it"))
+  expect shows_nothing(tab) and tab.bounding_boxes(still) == start
+  wait(1s)
+  expect tab.bounding_boxes(still) == start
 }

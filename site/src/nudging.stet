@@ -11,6 +11,7 @@ pub var answer: Answer? = none
 
 pub live can_look = inspection.is_finished and inspection.red_count > 0 and not workshop.is_stroking
 pub live is_looking = look.running
+pub live is_showing = @is_looking or @answer is not none
 pub live offered = if @answer is some(:offer(nudges, shown)) { some(nudges[shown]) } else { none }
 
 pub action look() {

@@ -3,6 +3,7 @@ import page
 import widgets/shortcuts { Command }
 import ./cutting_panel { CuttingPanel }
 import ./grid { Cell }
+import ./nudging
 import ./packing_panel { PackingPanel }
 import ./result_bar { ResultBar }
 import ./tray_picker { TrayPicker }
@@ -26,6 +27,13 @@ pub view WorkshopScreen() {
     restart on workshop.is_stroking
 
     @held_height = if workshop.is_stroking { page.rect(".screen")?.height } else { none }
+  }
+
+  // So does a nudge that's made. That height is kept until the next stroke is over.
+  task hold_height_for_nudge {
+    run while nudging.is_showing and not workshop.is_stroking
+
+    await page.watch_rect(".screen", box => @held_height = box?.height)
   }
 
   <main
