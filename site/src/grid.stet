@@ -16,7 +16,11 @@ pub fn Cell.times(self, factor: Int) -> Cell {
 }
 
 // In the order that one would read them.
-pub fn Cell.comes_before(self, other: Cell) -> Bool { (@row, @column) < (other.row, other.column) }
+pub fn Cell.comes_before(self, other: Cell) -> Bool {
+  claim result == (@row < other.row or (@row == other.row and @column < other.column))
+
+  (@row, @column) < (other.row, other.column)
+}
 
 // Two cells touch if they share a side. A corner isn't enough.
 pub fn Cell.touches(self, other: Cell) -> Bool {

@@ -34,4 +34,8 @@ pub fn Kit.of(tray: Tray, pieces: [Piece]) -> Kit {
   Kit { tray, lids: pieces }
 }
 
-pub fn Kit.marks(self) -> List<Int> { @lids.map(lid => lid.mark) }
+pub fn Kit.marks(self) -> List<Int> {
+  claim result.size == @lids.size and every i, lid in @lids { result[i] == lid.mark }
+
+  @lids.map(lid => lid.mark)
+}

@@ -13,6 +13,7 @@ pub type Nudge {
   pub readonly cut: Card,
   pub readonly freed: Int,
 }
+  claim @cut.tray == @card.tray
   claim is_small(@card, @changes) and identical(@cut, @card.changed(@changes))
   claim @cut.kit().marks() == @card.kit().marks()
   claim @freed == eggs_freed(@cut.kit()) and @freed > eggs_freed(@card.kit())
