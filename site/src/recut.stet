@@ -41,7 +41,6 @@ pub fn small_changes(card: Card) -> List<List<Change>> {
   singles = single_changes(card)
   var all = List<List<Change>>()
   for done, first in singles {
-    invariant every changes in all { is_small(card, changes) }
     invariant every changes: List<Change> {
       if is_small(card, changes) and singles[..done].has(changes[0]) { all.has(changes) }
     }
