@@ -95,6 +95,18 @@ The owner decided these.
   drag. The cutting board doesn't move as an offer comes or goes, and on a phone it fits on the
   screen together with the offer.
 
+The ticket left these open, so they were decided here.
+
+- The offer stands in for the cut's summary, under the board. The room that it takes is kept after it
+  has gone, so that nothing slides.
+- A stroke ends an offer as soon as it changes a lid, even if it's then taken back. One that changes
+  nothing leaves it.
+- "Nudge me" stays enabled. During a look it does nothing, and during an offer it looks again.
+- "Nudge me" and "Do it" leave the focus on the offer's place, and "Stop" and "No thanks" give it back
+  to "Nudge me". An answer never takes the focus from elsewhere.
+- A look runs in a worker, whose script is fetched when it's needed. If that fails, as it may offline,
+  the page says that the look couldn't start, and not that there's no nudge.
+
 ## What's proved
 
 These hold for any lids on any of the six trays, whenever the call returns. `is_packing`, in
@@ -123,6 +135,15 @@ packing.stet, is the definition of a packing that they share.
   a saved cut that differs from its own, just that tray's history is emptied, and one that doesn't
   differ changes nothing (drafts.stet, notebook.stet). Which cut Undo brings back, and that a tab
   takes in another's cuts in time, are only tested.
+- A nudge changes just the one or two eggs that it lists, in reading order. Its cut is a legal set
+  with the same letters, lid for lid. The number that it promises is exactly how many eggs have a
+  packing, and is more than before (nudge.stet, recut.stet, card.stet).
+- Every change of one or two eggs that does that is among the nudges, so there are none only if no
+  change helps. They're in the order that the rules give (nudge.stet, recut.stet). That no nudge is
+  listed twice, and the spelling that breaks a tie, are only tested.
+- Taking a nudge puts its cut in place of the one that it was for, and changes no other tray. If its
+  tab has any other cut there, it changes nothing (drafts.stet). That the tab first takes in another's
+  cut is only tested.
 - A try by hand counts as packed exactly when it's a true packing, and no move changes or loses a
   lid. The wanted egg counts as covered exactly when a lid lies over it (packing.stet, attempt.stet).
 
@@ -147,6 +168,12 @@ takes.
   a browser that's killed three seconds later.
 - That Undo and Redo bring back the right cuts. Two tabs on three trays are compared with a plain
   model. A tab that has missed another's save, and one that can't save, are tried too.
+- That the nudges are those of a plain model, on random cuts of three small trays, and that the page
+  shows them in the right words. Also when "Nudge me" is enabled, that nothing changes until "Do it",
+  each way of going stale, the focus, and that the board keeps still and fits with an offer in five
+  sizes of window. The offer is in a live region, but no real screen reader has been tried.
+- That a look leaves the page free, and that one on the Flat takes under five seconds. The hardest of
+  1,600 random cuts took 1.5 seconds on a four-core computer. No phone has been timed.
 - That the table's date changes only when it's asked to, through midnights, prints, reloads and a
   device's sleep, and that /index.html shows what / does.
 - That a board keeps still during a drag or when "Today" appears, and that no list of keys covers a
@@ -158,7 +185,8 @@ takes.
 - What's painted. The scripts in site/test read Chromium's pixels for the eggs' colors and signs,
   and for the edge of each lid on the three boards that have lids, the cutouts and the answers. They
   do that for a few sets, and a lid's outline is also tested on random shapes. They read the star,
-  and any letter inside it, on each day of a round of the smallest tray and of the largest.
+  and any letter inside it, on each day of a round of the smallest tray and of the largest. They
+  read a nudge's marks on all six colors of lid, and beside two letters.
 - That Print has the browser print, that the sheet then starts today, and that the largest tray and
   its lids fit across A4 at one scale. No sheet has been tried on real paper.
 
@@ -170,8 +198,9 @@ It's all in site/src.
 |-|-|
 | grid, shape, tray, kit, packing | The definitions |
 | egg_set, search, survey, puzzle, win | The search, and what's concluded from it |
+| recut, nudge | The changes to one or two eggs, and which of them help |
 | card, stroke, drafts, attempt, bounds, notebook | Cutting and undoing, packing by hand, and what's saved |
-| workshop, inspection | The state of the design screen, and the task that searches |
+| workshop, inspection, nudging | The state of the design screen, the task that searches, and the look for a nudge |
 | outline, drawing, words, keys, calendar | What the views share |
 | The rest | The views, starting from app.stet |
 
