@@ -118,6 +118,17 @@ test "Another is disabled when there's only one nudge" {
   expect said(tab)[0] == "Nudge 1 of 1" and tab.is_disabled("Another")
 }
 
+test "asking twice gives one answer, and asking during an offer begins again" {
+  tab = open_searched()
+  tab.click("Nudge me")
+  ask(tab)
+  tab.click("Another")
+  tab.click("Nudge me")
+  expect said(tab) == [looking] and drawn_marks(tab, :dozen) == "____-____-____"
+  wait(1s)
+  expect said(tab) == first_offer
+}
+
 test "the page says when no change frees more" {
   (tray, spelling, green) =
     each((Tray.score, "AAAAA-BBACC-BBACC-AAA.C", 16), (Tray.dozen, "AAA.-AAAB-ABBB", 10))
