@@ -7,7 +7,8 @@ your one set of lids has to be repacked to cover all the others.
    an egg. With the keys, the arrows move, Shift with an arrow drags, and Space taps.
 2. **Point at an egg.** Once just one egg is bare, the page searches for a packing round each egg,
    and colors it green or red. Point at a green one to watch the lids move into place. If some stay
-   red, "Nudge me" looks for a small change to your own lids that frees more.
+   red, "Nudge me" looks for a small change to your own lids that frees more, and "Keep" names a
+   lid for it to leave alone.
 3. **Turn them all green,** and the set becomes a puzzle with a different egg for each day. Print
    it and cut it out, play it on the screen, or send its link to a friend.
 
@@ -32,6 +33,8 @@ It's written in Stet, whose pages are experimental. It has only been tried in Ch
 - The wanted egg's star is always in sight. It's solid on a bare egg. Over a lid it's hollow, so that
   the lid's letter shows through, and a drag or a tap on it goes to the lid.
 - /index.html shows whatever / shows, with or without a puzzle in the link.
+- On a phone as narrow as 320 pixels, the page doesn't scroll sideways, and each picture, caption and
+  button lies inside its own panel.
 
 The brief left these open, so they were decided here.
 
@@ -106,6 +109,28 @@ The ticket left these open, so they were decided here.
   to "Nudge me". An answer never takes the focus from elsewhere.
 - A look runs in a worker, whose script is fetched when it's needed. If that fails, as it may offline,
   the page says that the look couldn't start, and not that there's no nudge.
+
+### Keeping a lid
+
+- **The list.** "Keep", by "Nudge me", has "No lid" and then each letter that's on the cutting board,
+  in order. It starts at "No lid", which rules out no nudge. It works by the keys, and a screen reader
+  reads its label.
+- **What's offered.** With a letter chosen, only the nudges in which that lid neither gains nor loses
+  an egg are offered and counted. They keep their order and their wording. So after "Do it", that lid
+  covers exactly the eggs that it covered before. It can still be reshaped by hand.
+- **How long it lasts.** The choice lasts through "Do it", and through any other change that leaves
+  its letter on the board. It goes back to "No lid" when the letter leaves the board, another tray or
+  screen is opened here, or the page is reloaded. It isn't saved, and each tab has its own.
+- **Changing it** ends an offer or a look under way, and doesn't start a new look. It changes no cut,
+  color, Undo, Redo or save.
+
+The ticket left these open, so they were decided here.
+
+- If there's no nudge with a lid kept, the page names that lid, since there may be one without it.
+  Changing the choice ends that message too.
+- The list follows the board as it's drawn. So a scrap's letter is listed, and a stroke that covers all
+  of the kept lid ends the choice at once, even if it's then taken back.
+- The choice goes with the letter. If the kept lid is cut in two, the part that has its letter is kept.
 
 ## What's proved
 
