@@ -42,6 +42,7 @@ h1 { font-size: clamp(1.75rem, 4vw, 2.4rem); }
   display: grid;
   grid-row: span 5;
   grid-template-rows: subgrid;
+  grid-template-columns: minmax(0, 1fr);
   gap: 0.5rem;
   align-items: start;
   padding: 1rem 1.25rem 0.75rem;
@@ -61,6 +62,9 @@ h1 { font-size: clamp(1.75rem, 4vw, 2.4rem); }
 .panel .muted { font-size: 0.875rem; }
 .panel [role="status"] { min-height: 2lh; text-align: center; text-wrap: balance; }
 .panel > .row { --gap: 0.25rem; justify-content: center; }
+
+/* On a narrow phone, "Cut from this layout" is wider than its panel. */
+.panel > .row > button { max-width: 100%; white-space: normal; }
 
 /* Whatever there is to say of a nudge takes the place of the cut's summary. */
 .below-board { display: grid; }

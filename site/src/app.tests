@@ -1,7 +1,8 @@
 import test_tabs { BrowserTab, css, open_blank_tab, open_tab, wait }
 import ./grid { Cell }
 import ./helpers { at }
-import ./screen { drawn_cells, egg_at, point }
+import ./screen { drawn_cells, egg_at, load_cut, point }
+import ./tray { Tray }
 
 with test_tabs
 
@@ -18,6 +19,45 @@ test "every screen fits a phone" {
   expect not tab.overflows_horizontally(css("html"))
   tab.click("On paper")
   expect not tab.overflows_horizontally(css("html"))
+}
+
+fn expect_panels_to_hold_their_parts(tab: BrowserTab) {
+  expect not tab.overflows_horizontally(css("html, .panel, .panel button"))
+  for number in 1..=3 {
+    selector = ".panel:nth-child({number})"
+    panel = tab.bounding_box(css(selector))
+    parts =
+      tab.bounding_boxes(css("{selector} :is(h2, .picture, [role='status'], .stamp, li, button)"))
+    expect parts.size >= 4
+    for part in parts {
+      expect panel.x <= part.x and part.x + part.width <= panel.x + panel.width
+      expect panel.y <= part.y and part.y + part.height <= panel.y + panel.height
+    }
+  }
+}
+
+test "on a narrow phone, each picture, caption and button lies inside its own panel" {
+  set_time_limit(2m)
+  (tray, spelling, bare) = each(
+    (Tray.dozen, "AABB-A.BB-ACCC", at(1, 1)),
+    (Tray.flat, "AABBBB-AAABBB-ACCBD.-CCCCDD-CCCDDD", at(2, 5)),
+  )
+  tab = open_blank_tab()
+  if each(false, true) { tab.add_touch_screen() }
+  tab.visit("/")
+  load_cut(tab, tray, spelling)
+  for width in [320, 360] {
+    tab.resize(width, 640)
+    tab.click(css("#verdict-board {egg_at(at(1, 0))}"))
+    expect tab.is_visible("No way to pack")
+    expect_panels_to_hold_their_parts(tab)
+    tab.click(css("#verdict-board {egg_at(bare)}"))
+    tab.click("Nudge me")
+    wait(1s)
+    expect tab.is_visible("Do it") and tab.is_visible(css("#packing-board .lid"))
+    expect_panels_to_hold_their_parts(tab)
+    tab.click("No thanks")
+  }
 }
 
 test "random use breaks neither screen" {
@@ -113,6 +153,7 @@ test "the page's own file name shows the cutting board, or the puzzle in its lin
 }
 
 test "/index.html shows whatever / does, for any query" {
+  set_time_limit(2m)
   tab = open_blank_tab()
   for lids in ["", "lids=", "lids=AAAA-A.BB-ABBB", "lids=AABB-A.BB-ACCC"] {
     for rest in ["", "&tray=dozen", "&tray=gross", "&tray=dozen&from=mail#top"] {

@@ -1,12 +1,13 @@
 import test_tabs { BrowserTab, TabStorageArea, css, open_blank_tab, open_tab, wait }
 import ./helpers { at }
-import ./screen { cut, drawn_lids, drawn_verdicts, open_searched, point }
+import ./screen {
+  cut, drawn_lids, drawn_verdicts, load_cut, notebook_with, open_searched, point, storage_key,
+}
 import ./tray { Tray }
 
 with test_tabs
 
 const board = "#cutting-board"
-const storage_key = "one-egg-over"
 const first_cut = "AABB-A.BB-ACCC"
 
 const first_offer: List<Text> = [
@@ -20,16 +21,10 @@ const looking = "Looking for a nudge…"
 const no_nudge =
   "No change to one or two eggs frees more. Try a bigger change, or cut from another layout."
 
-fn notebook_with(tray: Tray, spelling: Str) -> Text {
-  "\{\"open_tray\":\"{tray.name}\",\"drafts\":\{\"{tray.name}\":\"{spelling}\"}}"
-}
-
 // Opens the page on a cut, and waits for the search to end.
 fn open_on(tray: Tray, spelling: Str) -> BrowserTab {
   tab = open_tab("/")
-  tab.store(:unsent, storage_key, notebook_with(tray, spelling))
-  tab.reload()
-  wait(1s)
+  load_cut(tab, tray, spelling)
   tab
 }
 
@@ -371,9 +366,7 @@ fn open_crate(width: Int, height: Int, has_touch: Bool) -> BrowserTab {
   if has_touch { tab.add_touch_screen() }
   tab.resize(width, height)
   tab.visit("/")
-  tab.store(:unsent, storage_key, notebook_with(:crate, "AAABB-AAABB-CC.BB-CCDDD-CCDDD"))
-  tab.reload()
-  wait(1s)
+  load_cut(tab, :crate, "AAABB-AAABB-CC.BB-CCDDD-CCDDD")
   tab
 }
 

@@ -4,6 +4,8 @@ import ./grid { Cell }
 import ./helpers { at }
 import ./tray { Tray }
 
+pub const storage_key = "one-egg-over"
+
 fn number(text: Str) -> Int { text.trim().to_int() else panic("{text} isn't a number") }
 
 fn attribute(tab: BrowserTab, selector: Str, name: Str) -> Text {
@@ -82,6 +84,17 @@ pub fn open_searched() -> BrowserTab {
   tab = open_tab("/")
   wait(1s)
   tab
+}
+
+pub fn notebook_with(tray: Tray, spelling: Str) -> Text {
+  "\{\"open_tray\":\"{tray.name}\",\"drafts\":\{\"{tray.name}\":\"{spelling}\"}}"
+}
+
+// Reloads the page with just this cut saved, and waits for the search to end.
+pub fn load_cut(tab: BrowserTab, tray: Tray, spelling: Str) {
+  tab.store(:unsent, storage_key, notebook_with(tray, spelling))
+  tab.reload()
+  wait(1s)
 }
 
 // Reshapes the first screen's lids into AAAA-A.BB-ABBB, which wins, and waits for the search.
