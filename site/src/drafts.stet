@@ -2,7 +2,7 @@
 import extra/undo
 import ./card { Card }
 import ./notebook { Notebook }
-import ./nudge { Nudge }
+import ./nudge { Nudge, keeps }
 import ./tray { Tray }
 
 pub data Draft { card: Card, history: undo.History<Card> = undo.History<Card>.new() }
@@ -33,9 +33,10 @@ pub fn Drafts.replace(edit self, card: Card) -> Bool {
   true
 }
 
-// A nudge changes only the cut that it was for.
+// A nudge changes only the cut that it was for, and never the lid that was to be kept.
 pub fn Drafts.take_nudge(edit self, nudge: Nudge) -> Bool {
   claim differ_only_on(nudge.card.tray, old self, self)
+  claim keeps(nudge.kept, (old self).on(nudge.card.tray).card, @on(nudge.card.tray).card)
   claim if (old self).on(nudge.card.tray).card == nudge.card {
     @on(nudge.card.tray).card == nudge.cut
   } else {

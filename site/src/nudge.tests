@@ -1,8 +1,8 @@
 import ./helpers { card_of, kit_of, random_card }
 import ./tray { Tray }
 
-fn listed(tray: Tray, spelling: Str) -> List<Text> {
-  nudges = nudges_for(card_of(tray, spelling)) catch _ { panic("{spelling} isn't a kit") }
+fn listed(tray: Tray, spelling: Str, kept: Int? = none) -> List<Text> {
+  nudges = nudges_for(card_of(tray, spelling), kept) catch _ { panic("{spelling} isn't a kit") }
   nudges.map(nudge => "{nudge.cut.spelled()} {nudge.freed}")
 }
 
@@ -24,6 +24,18 @@ test "a cut has no nudge if it has won, or if only breaking a lid would help" {
 
 test "a cut of one lid is nudged by moving its bare egg" {
   expect listed(:dozen, "AAAA-A.AA-AAAA")[..2] == [".AAA-AAAA-AAAA 4", "A.AA-AAAA-AAAA 4"]
+}
+
+test "a kept lid neither gains nor loses an egg" {
+  with_kept = [0, 1, 2].map(mark => listed(:dozen, "AABB-A.BB-ACCC", mark))
+  expect with_kept.map(nudges => nudges.size) == [7, 1, 9]
+  expect with_kept[0][1] == "AA.B-ACBB-ACCC 12"
+  expect with_kept[1][0] == "AABB-A.BB-CCCC 12"
+  expect with_kept[2][0] == "AAAB-A.BB-ACCC 12"
+}
+
+test "a cut has no nudge if its only lid is kept" {
+  expect listed(:dozen, "AAAA-A.AA-AAAA", 0).is_empty()
 }
 
 // The plain way works on spellings, in which a dash comes between two rows.
@@ -69,11 +81,20 @@ fn plainly_listed(tray: Tray, spelling: Str) -> List<Text> {
   found.sorted().map(it => "{it.2} {-it.0}")
 }
 
-test "the nudges agree with the plain way, however the card is cut" (seed: u32) {
+fn places(spelling: [u8], letter: u8) -> List<Bool> { spelling.map(symbol => symbol == letter) }
+
+test "the nudges agree with the plain way, however the card is cut and whichever lid is kept" (
+  seed: u32,
+) {
   set_time_limit(2m)
   tray = [Tray.dozen, :fifteen, :square][seed % 3]
 
   // A digit is the last of the letters to be given out, but it's spelled before A.
   spelling = random_card(tray, seed).spelled().replace("B", "1")
-  expect listed(tray, spelling) == plainly_listed(tray, spelling)
+  all = plainly_listed(tray, spelling)
+  expect listed(tray, spelling) == all
+  for (mark, symbol) in [(0, u8('A')), (26, u8('1')), (2, u8('C'))] {
+    expect listed(tray, spelling, mark)
+      == all.filter(it => places(it.cut(' ').0, symbol) == places(spelling, symbol))
+  }
 }

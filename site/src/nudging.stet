@@ -19,7 +19,7 @@ pub action look() {
 
   @answer = none
   card = copy workshop.card
-  found = await worker.run(() => nudges_for(card) catch _ { panic("only a kit has red eggs") })
+  found = await worker.run(() => nudges_for(card, none) catch _ { panic("only a kit has red eggs") })
   @answer = match found {
     some(nudges) => if nudges.is_empty() { :no_nudge } else { :offer(nudges, 0) }
     none => :unavailable
