@@ -66,6 +66,9 @@ h1 { font-size: clamp(1.75rem, 4vw, 2.4rem); }
 /* On a narrow phone, "Cut from this layout" is wider than its panel. */
 .panel > .row > button { max-width: 100%; white-space: normal; }
 
+/* This line comes first, or the first offer would push Clear to where "Nudge me" was pressed. */
+.asking { display: flex; flex-basis: 100%; gap: 0.5rem; align-items: center; justify-content: center; }
+
 /* Whatever there is to say of a nudge takes the place of the cut's summary. */
 .below-board { display: grid; }
 .below-board > * { grid-area: 1 / 1; }

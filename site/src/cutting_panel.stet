@@ -3,6 +3,7 @@ import icons { Icon }
 import ./card { letter }
 import ./drawing { Carton, Egg, Lid, Picture, Ring, cell_under }
 import ./grid { Cell }
+import ./keep_list { KeepList }
 import ./keys { arrow_step }
 import ./nudge_box { NudgeBox, focus_in_place }
 import ./nudge_mark { NudgeMark }
@@ -12,8 +13,11 @@ import ./words { card_summary, place_name }
 import ./workshop
 
 pub view CuttingPanel() {
+  // The panel starts over with each tray and each screen, and so does this choice.
+  var kept: Int? = none
+
   fn ask() {
-    nudging.look()
+    nudging.look(@kept)
     focus_in_place("#nudge")
   }
 
@@ -26,9 +30,15 @@ pub view CuttingPanel() {
     <div class="board"><CuttingBoard/></div>
     <div class="below-board">
       <p id="cutting-status" role="status">{card_summary(workshop.card)}</p>
-      <NudgeBox/>
+      <NudgeBox kept={@kept}/>
     </div>
     <div class="row">
+      <div class="asking">
+        <KeepList kept={edit @kept}/>
+        <button id="nudge-me" class="small" disabled={not nudging.can_look} on.click={ask()}>
+          "Nudge me"
+        </button>
+      </div>
       <button
         class="small ghost"
         disabled={not workshop.can_undo}
@@ -45,9 +55,6 @@ pub view CuttingPanel() {
       </button>
       <button class="small ghost" disabled={workshop.card.is_blank()} on.click={workshop.clear()}>
         <Icon name={icons.eraser}/>"Clear"
-      </button>
-      <button id="nudge-me" class="small" disabled={not nudging.can_look} on.click={ask()}>
-        "Nudge me"
       </button>
     </div>
   </section>

@@ -7,7 +7,7 @@ import ./nudging
 import ./words { egg_total, place_name }
 import ./workshop
 
-pub view NudgeBox() {
+pub view NudgeBox(kept: Int?) {
   var held_height = 0.0
 
   // The room is kept after an offer has gone, or Undo and Clear would jump under the pointer.
@@ -19,7 +19,7 @@ pub view NudgeBox() {
 
   // A card includes its tray, and the view goes with its screen.
   task go_stale {
-    restart on workshop.card
+    restart on workshop.card, kept
 
     on_exit(() => nudging.put_away())
     await until false
@@ -47,9 +47,7 @@ pub view NudgeBox() {
             for i, sentence in sentences(nudges[shown]) key i { <span>{sentence}</span> " " }
           </p>
         }
-        some(:no_nudge) => <p>
-          "No change to one or two eggs frees more. Try a bigger change, or cut from another layout."
-        </p>
+        some(:no_nudge) => <p>{no_nudge_message(kept)}</p>
         some(:unavailable) => <p>
           "The look couldn't start. Check your connection, and try again."
         </p>
@@ -77,6 +75,15 @@ pub view NudgeBox() {
 // Window.focus may scroll the page, and so move the board.
 pub fn focus_in_place(selector: Str) {
   document.query_selector(selector)?.focus(prevent_scroll: true)
+}
+
+// With a lid kept, there may still be a nudge that changes it.
+fn no_nudge_message(kept: Int?) -> Text {
+  if kept is some(mark) {
+    "No change to one or two eggs frees more while you keep {letter(mark)}. Try a bigger change, or keep no lid."
+  } else {
+    "No change to one or two eggs frees more. Try a bigger change, or cut from another layout."
+  }
 }
 
 fn sentences(nudge: Nudge) -> List<Text> {

@@ -1,7 +1,8 @@
 import test_tabs { BrowserTab, TabStorageArea, css, open_blank_tab, open_tab, wait }
 import ./helpers { at }
 import ./screen {
-  cut, drawn_lids, drawn_verdicts, load_cut, notebook_with, open_searched, point, storage_key,
+  ask, cut, drawn_lids, drawn_verdicts, load_cut, notebook_with, open_on, open_searched, point,
+  said, shows_nothing, storage_key,
 }
 import ./tray { Tray }
 
@@ -20,24 +21,6 @@ const looking = "Looking for a nudge…"
 
 const no_nudge =
   "No change to one or two eggs frees more. Try a bigger change, or cut from another layout."
-
-// Opens the page on a cut, and waits for the search to end.
-fn open_on(tray: Tray, spelling: Str) -> BrowserTab {
-  tab = open_tab("/")
-  load_cut(tab, tray, spelling)
-  tab
-}
-
-fn ask(tab: BrowserTab) {
-  tab.click("Nudge me")
-  wait(1s)
-}
-
-fn said(tab: BrowserTab) -> List<Text> { tab.texts(css("#nudge [role='status'] p")) }
-
-fn shows_nothing(tab: BrowserTab) -> Bool {
-  said(tab).is_empty() and tab.count(css("#nudge button, .nudge-mark")) == 0
-}
 
 // Spells the marks on the board, with a dot for an egg that would be bare, and _ for no mark.
 fn drawn_marks(tab: BrowserTab, tray: Tray) -> Text {

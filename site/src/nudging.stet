@@ -1,4 +1,5 @@
-// Looks for nudges when it's asked to, and keeps the answer for as long as the cut stays the same.
+// Looks for nudges when it's asked to, and holds the answer for as long as the cut and the lid to
+// keep stay the same.
 import worker
 import ./inspection
 import ./nudge { Nudge, nudges_for }
@@ -14,12 +15,14 @@ pub live is_looking = look.running
 pub live is_showing = @is_looking or @answer is not none
 pub live offered = if @answer is some(:offer(nudges, shown)) { some(nudges[shown]) } else { none }
 
-pub action look() {
+// `kept` is the mark of a lid that the nudges have to leave alone.
+pub action look(kept: Int?) {
   skip if running
 
   @answer = none
   card = copy workshop.card
-  found = await worker.run(() => nudges_for(card, none) catch _ { panic("only a kit has red eggs") })
+  found =
+    await worker.run(() => nudges_for(card, kept) catch _ { panic("only a kit has red eggs") })
   @answer = match found {
     some(nudges) => if nudges.is_empty() { :no_nudge } else { :offer(nudges, 0) }
     none => :unavailable

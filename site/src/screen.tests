@@ -103,3 +103,21 @@ pub fn cut_winner(tab: BrowserTab) {
   cut(tab, [at(1, 2), at(1, 3), at(2, 3), at(2, 1)])
   wait(1s)
 }
+
+// Opens the page on a cut, and waits for the search to end.
+pub fn open_on(tray: Tray, spelling: Str) -> BrowserTab {
+  tab = open_tab("/")
+  load_cut(tab, tray, spelling)
+  tab
+}
+
+pub fn ask(tab: BrowserTab) {
+  tab.click("Nudge me")
+  wait(1s)
+}
+
+pub fn said(tab: BrowserTab) -> List<Text> { tab.texts(css("#nudge [role='status'] p")) }
+
+pub fn shows_nothing(tab: BrowserTab) -> Bool {
+  said(tab).is_empty() and tab.count(css("#nudge button, .nudge-mark")) == 0
+}
