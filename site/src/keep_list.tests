@@ -217,3 +217,35 @@ test "each tab has its own choice, which another ends only by removing its lette
   for label in ["Clear", "Undo"] { second.click(label) }
   expect drawn_lids(first, board, :dozen) == "AAAB-A.BB-ACCC" and chosen(first) == "No lid"
 }
+
+test "the list works by the keys, keeps the focus, and follows an Undo that's pressed in it" {
+  set_time_limit(2m)
+  tab = open_searched()
+  expect tab.name_of(css("#keep")) == "Keep"
+  cut(tab, [at(1, 1)])
+  tab.press_in("Keep", "end")
+  expect chosen(tab) == "D"
+  tab.press("ctrl+z")
+  expect chosen(tab) == "No lid" and choices(tab) == ["No lid", "A", "B", "C"]
+  wait(1s)
+  for key in ["down", "tab", "enter"] { tab.press(key) }
+  wait(1s)
+  expect said(tab)[0] == "Nudge 1 of 7"
+  for key in ["tab", "tab", "tab", "tab", "down"] { tab.press(key) }
+  expect chosen(tab) == "B" and shows_nothing(tab) and tab.is_focused("Keep")
+}
+
+test "nothing slides as a choice ends an offer, and no offer pushes Clear under the pointer" {
+  set_time_limit(2m)
+  tab = open_searched()
+  tab.resize(each(320, 768, 1280), 900)
+  pressed = tab.bounding_box("Nudge me")
+  ask(tab)
+  expect not ["Do it", "Undo", "Redo", "Clear"].any(
+    label => tab.bounding_box(label).overlaps(pressed)
+  )
+  still = css("{board}, #keep, #nudge-me")
+  start = tab.bounding_boxes(still)
+  tab.type("Keep", "A")
+  expect shows_nothing(tab) and tab.bounding_boxes(still) == start
+}
