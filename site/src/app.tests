@@ -26,8 +26,9 @@ fn expect_panels_to_hold_their_parts(tab: BrowserTab) {
   for number in 1..=3 {
     selector = ".panel:nth-child({number})"
     panel = tab.bounding_box(css(selector))
-    parts =
-      tab.bounding_boxes(css("{selector} :is(h2, .picture, [role='status'], .stamp, li, button, label, select)"))
+    parts = tab.bounding_boxes(
+      css("{selector} :is(h2, .picture, [role='status'], .stamp, li, button, label, select)")
+    )
     expect parts.size >= 4
     for part in parts {
       expect panel.x <= part.x and part.x + part.width <= panel.x + panel.width

@@ -1,5 +1,6 @@
 // The list in which the player picks a lid for nudges to leave alone.
 import ./card { letter }
+import ./nudging
 import ./workshop
 
 pub view KeepList(edit kept: Int?) {
@@ -11,8 +12,14 @@ pub view KeepList(edit kept: Int?) {
     @kept = none
   }
 
+  // A task that watched the choice could run late, and so stop a look that was asked for after it.
+  fn choose(mark: Int?) {
+    if mark != @kept { nudging.put_away() }
+    @kept = mark
+  }
+
   <label for="keep">"Keep"</label>
-  <select id="keep" class="small" value={edit @kept}>
+  <select id="keep" class="small" value={@kept} on.change={choose(value)}>
     <option value="">"No lid"</option>
     for mark in @marks { <option value={mark}>{letter(mark)}</option> }
   </select>

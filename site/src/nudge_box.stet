@@ -19,7 +19,7 @@ pub view NudgeBox(kept: Int?) {
 
   // A card includes its tray, and the view goes with its screen.
   task go_stale {
-    restart on workshop.card, kept
+    restart on workshop.card
 
     on_exit(() => nudging.put_away())
     await until false

@@ -36,8 +36,21 @@ async function checkALookThatCannotStart(tab) {
   await tab.waitForText("Nudge 1 of 21");
 }
 
+// A page test lets the page settle after each step, so it can't do both of these in one turn.
+async function checkALookThatFollowsAChoiceAtOnce(tab) {
+  await tab.openCut("dozen", "AABB-A.BB-ACCC");
+  await tab.run(() => {
+    const list = document.querySelector("#keep");
+    list.selectedIndex = 1;
+    for (const type of ["input", "change"]) list.dispatchEvent(new Event(type, { bubbles: true }));
+    document.querySelector("#nudge-me").click();
+  });
+  await tab.waitForText("Nudge 1 of 7");
+}
+
 await withTab(async tab => {
   await checkALookThatCannotStart(tab);
+  await checkALookThatFollowsAChoiceAtOnce(tab);
 
   await tab.openCut("flat", "AABBBB-AAABBB-ACCBD.-CCCCDD-CCCDDD");
   const usual = await timeLook(tab);
