@@ -75,8 +75,8 @@ pub fn nudges_for(card: Card, kept: Int?) -> List<Nudge> {
       }
     }
 
-    if kept is some(mark) and changes.any(change => touches(card, change, mark)) { continue }
     cut = card.changed(changes)
+    if kept is some(mark) and changes.any(change => touches(card, change, mark)) { continue }
     freed = count_freed(reshaped(kit, cut) else continue)
     if freed > freed_now { nudges.push(Nudge { card, kept, changes, cut, freed }) }
   }
