@@ -131,6 +131,7 @@ The ticket left these open, so they were decided here.
 - The list follows the board as it's drawn. So a scrap's letter is listed, and a stroke that covers all
   of the kept lid ends the choice at once, even if it's then taken back.
 - The choice goes with the letter. If the kept lid is cut in two, the part that has its letter is kept.
+- "Keep" and "Nudge me" have a line of their own, between the offer and Undo, Redo and Clear.
 
 ## What's proved
 
@@ -163,9 +164,12 @@ packing.stet, is the definition of a packing that they share.
 - A nudge changes just the one or two eggs that it lists, in reading order. Its cut is a legal set
   with the same letters, lid for lid. The number that it promises is exactly how many eggs have a
   packing, and is more than before (nudge.stet, recut.stet, card.stet).
-- Every change of one or two eggs that does that is among the nudges, so there are none only if no
-  change helps. They're in the order that the rules give (nudge.stet, recut.stet). That no nudge is
-  listed twice, and the spelling that breaks a tie, are only tested.
+- If a look is given a lid to keep, that lid covers exactly the same eggs in each nudge's cut, and
+  after any of them is taken (nudge.stet, drafts.stet). That the look is given the lid that "Keep"
+  shows is only tested.
+- Every change of one or two eggs that does all that is among the nudges, so there are none only if no
+  such change helps. They're in the order that the rules give (nudge.stet, recut.stet). That no nudge
+  is listed twice, and the spelling that breaks a tie, are only tested.
 - Taking a nudge puts its cut in place of the one that it was for, and changes no other tray. If its
   tab has any other cut there, it changes nothing (drafts.stet). That the tab first takes in another's
   cut is only tested.
@@ -193,10 +197,15 @@ takes.
   a browser that's killed three seconds later.
 - That Undo and Redo bring back the right cuts. Two tabs on three trays are compared with a plain
   model. A tab that has missed another's save, and one that can't save, are tried too.
-- That the nudges are those of a plain model, on random cuts of three small trays, and that the page
-  shows them in the right words. Also when "Nudge me" is enabled, that nothing changes until "Do it",
-  each way of going stale, the focus, and that the board keeps still and fits with an offer in five
-  sizes of window. The offer is in a live region, but no real screen reader has been tried.
+- That the nudges are those of a plain model, on random cuts of three small trays with each lid kept
+  and with none, and that the page shows them in the right words. Also when "Nudge me" is enabled,
+  that nothing changes until "Do it", each way of going stale, the focus, and that the board keeps
+  still and fits with an offer in five sizes of window. The offer is in a live region, but no real
+  screen reader has been tried.
+- What "Keep" lists, how long its choice lasts, its label and its keys. Also that choosing a lid ends
+  an offer or a look, and changes no cut, color, Undo, Redo or save.
+- That the panels hold their pictures, captions and buttons in windows 320 and 360 pixels wide, on the
+  Dozen and the Flat.
 - That a look leaves the page free, and that one on the Flat takes under five seconds. The hardest of
   1,600 random cuts took 1.5 seconds on a four-core computer. No phone has been timed.
 - That the table's date changes only when it's asked to, through midnights, prints, reloads and a
@@ -230,4 +239,6 @@ It's all in site/src.
 | The rest | The views, starting from app.stet |
 
 The page uses Stet's look, icons, tabs, toasts, shortcuts and undo. It leaves out
-widgets/list_keys, which moves along one axis, since the boards need two.
+widgets/list_keys, which moves along one axis, since the boards need two. "Keep" is the browser's own
+`<select>`, since its few plain letters need neither the markup of widgets/menus nor the typing of
+widgets/combobox.
