@@ -161,10 +161,13 @@ test "a win that's found during a stroke is saved when that's let go" {
 
 test "on a phone that's scrolled to the end, the board stays under the finger" {
   tab = open_tab("/")
-  tab.resize(412, 915)
+
+  // This shows the whole board, or the test's finger would scroll to it. finger.mjs has less room.
+  tab.resize(412, 950)
   wait(1s)
   tab.scroll_by(css("h1"), 0.0, 2000.0)
   start = tab.bounding_box(css(board))
+  expect tab.bounding_box(css("h1")).y < 0.0 <= start.y
   tab.finger_down(css(board), 0.0, 200.0)
   expect tab.bounding_box(css(board)) == start
   tab.finger_move(css(board), 100.0, 200.0)

@@ -1,0 +1,26 @@
+#!/usr/bin/env node
+// A board that's partly off the screen stays under the finger. A page test's finger would first
+// scroll all of it into view.
+import assert from "node:assert/strict";
+import { withTab } from "./chromium.mjs";
+
+await withTab(async tab => {
+  await tab.resize(412, 915);
+  await tab.openCut("dozen", "AABB-A.BB-ACCC");
+  await tab.run(() => scrollBy(0, 2000));
+  const place = () => tab.run(async () => {
+    for (let i = 0; i < 3; i++) await new Promise(requestAnimationFrame);
+    return document.querySelector("#cutting-board").getBoundingClientRect().toJSON();
+  });
+
+  const start = await place();
+  assert.ok(start.y < 0, "the whole board is in sight");
+  for (const [type, column] of [["touchStart", 0], ["touchMove", 1]]) {
+    const point = { x: start.x + start.width * (column + 0.5) / 4, y: start.y + start.height * 0.8 };
+    await tab.send("Input.dispatchTouchEvent", { type, touchPoints: [point] });
+    assert.deepEqual(await place(), start);
+  }
+
+  await tab.waitForText("Piece C is too small");
+  assert.deepEqual(await place(), start);
+});
