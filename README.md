@@ -135,50 +135,67 @@ The ticket left these open, so they were decided here.
 
 ## What's proved
 
-These hold for any lids on any of the six trays, whenever the call returns. `is_packing`, in
-packing.stet, is the definition of a packing that they share.
+These hold for any lids on any of the six trays. A *packing* covers every egg but one exactly once,
+with no lid over the tray's edge (`is_packing`, in packing.stet).
 
-- The pieces that are searched are just those on the card. Each covered egg is in exactly one, no
-  bare egg is in any, and a piece takes in every egg beside it that has its letter (card.stet).
-  Every piece is connected (shape.stet).
-- A set is accepted exactly when each lid meets the minimum and their areas are one short of the
-  tray (kit.stet, card.stet).
-- A green verdict holds a true packing of the lids that it was asked about (survey.stet).
-- A red verdict means that no packing exists, however the lids are turned, flipped or placed. An
-  egg that has been searched is always one or the other (search.stet, survey.stet).
-- The search ends, and so does the reading of a link or a saved best (search.stet, win.stet).
-- A set has won exactly when every egg's verdict is green (survey.stet).
-- A set becomes a puzzle exactly when every egg can be left out. Each day's answer is a true
-  packing for that day's egg. No egg comes twice within a round of days, and each round is like
-  the last (puzzle.stet).
-- Only a cut whose own pieces make a puzzle can be saved as a best, or read back as one. Saving it
-  puts its spelling in place of that tray's best, unless that one wins with fewer lids, and changes
-  no other tray's. A spelling that's read as a winning card is never refused (win.stet,
-  notebook.stet). Spelling a card, reading it and counting its lids are only tested, so no proof
-  says that a saved win comes back.
-- A cut, an Undo or a Redo changes no other tray's cut or history in its tab, and saving a cut changes
-  no other tray's saved one. Noting the open tray or a win changes no saved cut. When a tab takes in
-  a saved cut that differs from its own, just that tray's history is emptied, and one that doesn't
-  differ changes nothing (drafts.stet, notebook.stet). Which cut Undo brings back, and that a tab
-  takes in another's cuts in time, are only tested.
-- A nudge changes just the one or two eggs that it lists, in reading order. Its cut is a legal set
-  with the same letters, lid for lid. The number that it promises is exactly how many eggs have a
-  packing, and is more than before (nudge.stet, recut.stet, card.stet).
-- If a look is given a lid to keep, that lid covers exactly the same eggs in each nudge's cut, and
-  after any of them is taken (nudge.stet, drafts.stet). That the look is given the lid that "Keep"
-  shows is only tested.
-- Every change of one or two eggs that does all that is among the nudges, so there are none only if no
-  such change helps. They're in the order that the rules give (nudge.stet, recut.stet). That no nudge
-  is listed twice, and the spelling that breaks a tie, are only tested.
-- Taking a nudge puts its cut in place of the one that it was for, and changes no other tray. If its
-  tab has any other cut there, it changes nothing (drafts.stet). That the tab first takes in another's
-  cut is only tested.
-- A try by hand counts as packed exactly when it's a true packing, and no move changes or loses a
-  lid. The wanted egg counts as covered exactly when a lid lies over it (packing.stet, attempt.stet).
+**Lids and colors**
 
-The proofs start from a card, which says what letter is over each egg, and stop at the values that
-the views are given. They take the trays' numbers from tray.stet, and don't say how long a search
-takes.
+- The lids that are searched are just the pieces that were cut, and each is connected (card.stet,
+  shape.stet).
+- A set is accepted exactly when each lid meets the minimum and together they're one egg short
+  (kit.stet, card.stet).
+- An egg is green only with a true packing of those lids. It's red only if there's none, however
+  they're turned, flipped or placed (search.stet, survey.stet).
+- The search for an egg always ends, with one color or the other. A set wins exactly when every egg is
+  green (search.stet, survey.stet).
+
+**Puzzles**
+
+- A set becomes a puzzle exactly when every egg can be left out, and each day's answer is a true
+  packing for that day's egg (puzzle.stet).
+- No egg comes twice in a round of days, and each round is like the last (puzzle.stet).
+- Checking a link or a saved best always ends, and accepts its cut exactly when that wins (win.stet).
+- A try by hand counts as packed exactly when it's a true packing. The wanted egg counts as covered
+  exactly when a lid lies over it (packing.stet, attempt.stet).
+- No move on the table reshapes a lid or takes one out of the set (attempt.stet). That lids stay on
+  the table is only tested.
+
+**Nudges**
+
+- A nudge changes just the one or two eggs that it lists, in reading order, and leaves a legal set
+  with the same letters (nudge.stet, recut.stet, card.stet).
+- It promises exactly the number of eggs that can then be left out, and that's more than before
+  (nudge.stet).
+- If a look is given a lid to keep, that lid covers exactly the same eggs after any of its nudges
+  (nudge.stet, drafts.stet).
+- A look finds every such nudge, and lists them in the order that the rules give (nudge.stet,
+  recut.stet). That none is listed twice is only tested.
+- Taking a nudge replaces only the cut that it was for. If the tab has any other cut on that tray,
+  nothing changes (drafts.stet).
+
+**Undo and saving, within one tab**
+
+- A cut, an Undo or a Redo changes no other tray's cut or history (drafts.stet). Which cut Undo brings
+  back is only tested.
+- Taking in another tab's cut empties just that tray's history, and only if the cut differs
+  (drafts.stet).
+- Saving a cut changes no other tray's saved cut, and saving a win or which tray is open changes none
+  (notebook.stet).
+- Only a winning cut can be saved as a best, or read back as one. It replaces just its own tray's
+  best, unless that has fewer lids (win.stet, notebook.stet). Finding the old best and counting its
+  lids are only tested.
+
+**Where the proofs stop**
+
+- **The page round these rules is only tested.** That includes turning strokes into a cut, searching
+  the lids that are on the board, giving a look the lid that "Keep" shows, reading the date, and
+  drawing the answers.
+- **Spelling a cut and reading it back are only tested.** So no proof says that a link or a save gives
+  back the same cut. The spelling also breaks ties between nudges.
+- **Nothing is proved about two tabs at once.** If both save at the same moment, one's cut can be
+  lost, even when nobody is using the other tab (REVIEWS.md).
+- **The proofs say that an answer is right if it comes.** They don't say how long it takes, and they
+  take the trays' numbers from tray.stet on trust.
 
 ## What's checked as it runs
 
