@@ -111,6 +111,9 @@ class Tab {
     return this.send("Emulation.setDeviceMetricsOverride", { width, height, deviceScaleFactor: pixelRatio, mobile: false });
   }
 
+  // The page's buttons and text are larger on one.
+  useTouchScreen() { return this.send("Emulation.setTouchEmulationEnabled", { enabled: true }); }
+
   // It's always 2027-03-01, as in the page tests, so that the day's egg is always the same one.
   async fixDate() {
     await this.send("Page.enable");
@@ -172,12 +175,42 @@ class Tab {
   clickAt(x, y) { return this.drag([x, y], [x, y]); }
 
   async click(label) {
-    const box = await this.run(label => {
+    const box = await this.boxOfControl(label);
+    await this.clickAt(box.x + box.width / 2, box.y + box.height / 2);
+  }
+
+  // The type is touchStart or touchMove, or else touchEnd, which takes no point.
+  touch(type, ...points) {
+    return this.send("Input.dispatchTouchEvent", { type, touchPoints: points.map(([x, y]) => ({ x, y })) });
+  }
+
+  // A finger goes down on the first point, moves through any others, and is lifted. If it were lifted
+  // on the move, Chromium would take that for a fling, and ignore the next tap.
+  async swipe(from, ...rest) {
+    await this.touch("touchStart", from);
+    for (const point of rest) await this.touch("touchMove", point);
+    if (rest.length > 0) await sleep(200);
+    await this.touch("touchEnd");
+  }
+
+  boxOfControl(label) {
+    return this.run(label => {
       const controls = [...document.querySelectorAll("button, label, a")];
       const control = controls.find(it => (it.ariaLabel ?? it.innerText.trim()) === label);
       return control.getBoundingClientRect().toJSON();
     }, label);
-    await this.clickAt(box.x + box.width / 2, box.y + box.height / 2);
+  }
+
+  // Where an element is, once the page has had time to answer the last step.
+  boxOf(selector) {
+    return this.run(async selector => {
+      for (let i = 0; i < 3; i++) await new Promise(requestAnimationFrame);
+      return document.querySelector(selector).getBoundingClientRect().toJSON();
+    }, selector);
+  }
+
+  scrollTo(selector, block = "center") {
+    return this.run((selector, block) => document.querySelector(selector).scrollIntoView({ block }), selector, block);
   }
 
   // Waits for everything to stop moving, and returns a function from a point to its [r, g, b].

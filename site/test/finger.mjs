@@ -8,16 +8,12 @@ await withTab(async tab => {
   await tab.resize(412, 915);
   await tab.openCut("dozen", "AABB-A.BB-ACCC");
   await tab.run(() => scrollBy(0, 2000));
-  const place = () => tab.run(async () => {
-    for (let i = 0; i < 3; i++) await new Promise(requestAnimationFrame);
-    return document.querySelector("#cutting-board").getBoundingClientRect().toJSON();
-  });
+  const place = () => tab.boxOf("#cutting-board");
 
   const start = await place();
   assert.ok(start.y < 0, "the whole board is in sight");
   for (const [type, column] of [["touchStart", 0], ["touchMove", 1]]) {
-    const point = { x: start.x + start.width * (column + 0.5) / 4, y: start.y + start.height * 0.8 };
-    await tab.send("Input.dispatchTouchEvent", { type, touchPoints: [point] });
+    await tab.touch(type, [start.x + start.width * (column + 0.5) / 4, start.y + start.height * 0.8]);
     assert.deepEqual(await place(), start);
   }
 
