@@ -1,6 +1,8 @@
-import test_tabs { BrowserTab, css, wait }
+import test_tabs { BrowserTab, css, open_blank_tab, open_tab, wait }
 import ./helpers { at }
-import ./screen { cut, cut_winner, drawn_cells, drawn_lids, open_searched }
+import ./screen {
+  cut, cut_winner, drawn_cells, drawn_lids, egg_at, notebook_with, open_searched, storage_key,
+}
 
 with test_tabs
 
@@ -37,4 +39,60 @@ test "hints come one lid at a time, and don't follow to another tray" {
   expect tab.count(css(".hints .lid")) == 2 and tab.is_visible("Hide hints")
   tab.click("Flat")
   expect tab.count(css(".hints .lid")) == 0
+}
+
+const hint_labels = ["Show a winning lid", "Show another", "Hide hints"]
+
+// Goes round the hints at the end of the page, where any change of height would move the button.
+fn expect_still_hint_button(tab: BrowserTab, tray: Tray) {
+  tab.scroll_by(css("#packing-title"), 0.0, 3000.0)
+  start = tab.bounding_box(hint_labels[0])
+  labels = [hint_labels[0]] + List.filled(tray.par - 1, hint_labels[1]) + [hint_labels[2]]
+  for label in labels {
+    expect tab.bounding_box(label) == start
+    tab.click(label)
+
+    // Any search that was under way ends between two taps.
+    wait(1s)
+  }
+
+  expect tab.bounding_box(hint_labels[0]) == start
+  expect not tab.overflows_horizontally(css("html, .result"))
+}
+
+test "the hint button keeps its place and size, on any tray, in any window, won or not" {
+  set_time_limit(2m)
+  (width, height, has_touch) = each(
+    (320, 568, true),
+    (412, 915, true),
+    (667, 375, true),
+    (900, 650, false),
+    (1280, 900, false),
+  )
+  tab = open_blank_tab()
+  if has_touch { tab.add_touch_screen() }
+  tab.resize(width, height)
+  tab.visit("/")
+  for tray in Tray.all {
+    // The search finds the tray's first win, and then there's a best to go back to.
+    tab.store(:unsent, storage_key, notebook_with(tray, par_cut(tray)))
+    if tray != :dozen { tab.click(tray.title) }
+    expect tab.is_visible("Searching…")
+    expect_still_hint_button(tab, tray)
+    expect tab.is_visible("Play or print it")
+    tab.click("Clear")
+    expect tab.is_visible("Back to your best")
+    expect_still_hint_button(tab, tray)
+  }
+}
+
+test "the hint button keeps still as a search ends with red eggs" {
+  set_time_limit(2m)
+  tab = open_tab("/")
+  tab.resize(each(320, 412, 900), 568)
+  tab.store(:unsent, storage_key, notebook_with(:dozen, ".AAA-AAAA-AAAA"))
+  tab.click(css("#verdict-board {egg_at(at(1, 1))}"))
+  expect tab.is_visible("Searching…")
+  expect_still_hint_button(tab, :dozen)
+  expect tab.is_visible("No way to pack")
 }
