@@ -163,7 +163,7 @@ test "on a phone that's scrolled to the end, the board stays under the finger" {
   tab = open_tab("/")
 
   // This shows the whole board, or the test's finger would scroll to it. finger.mjs has less room.
-  tab.resize(412, 950)
+  tab.resize(412, 1020)
   wait(1s)
   tab.scroll_by(css("h1"), 0.0, 2000.0)
   start = tab.bounding_box(css(board))

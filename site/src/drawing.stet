@@ -121,3 +121,10 @@ pub view LoneLid(piece: Piece) {
     <Lid piece={piece} pose={pose}/>
   </Picture>
 }
+
+// A blank that's the size of that picture.
+pub view RoomForLid(piece: Piece) {
+  bounds = Bounds.of(piece.shape, laid_down(piece.shape, Cell { row: 0, column: 0 }))
+
+  <Picture rows={bounds.rows} columns={bounds.columns} aria-hidden="true"></Picture>
+}

@@ -4,6 +4,7 @@ import ./card { Card }
 import ./drawing { Carton, Egg, Lid, Picture }
 import ./grid { Cell }
 import ./inspection
+import ./steady { Steady }
 import ./survey { Verdict }
 import ./verdict_panel { JudgedEgg }
 import ./words { place_name }
@@ -43,7 +44,9 @@ pub view PackingPanel(spare: Cell) {
         <p class="stamp" class.low={spare.row * 2 < tray.rows}>"No way to pack"</p>
       }
     </div>
-    <p id="packing-status" role="status">{caption(@verdict, spare)}</p>
+    <p id="packing-status" role="status">
+      <Steady text={caption(@verdict, spare)} room_for={[caption(:red, spare)]}/>
+    </p>
     <div class="row">
       <button
         class="small ghost"

@@ -1,52 +1,59 @@
 // The bar under the panels, which sets the goal and offers hints, and then celebrates a win.
 import icons { Icon }
 import ./card { Card }
-import ./drawing { LoneLid }
+import ./drawing { LoneLid, RoomForLid }
 import ./inspection
 import ./kit { Piece }
 import ./puzzle_screen { puzzle_link }
+import ./steady { Steady }
 import ./tray { Tray, par_cut }
 import ./words { lid_total }
 import ./workshop
 
+const goal_title = "Turn every egg green"
+const won_title = "Always one egg over!"
+
+// Each part has the same room whatever it shows, so that the hint button stays under the finger.
 pub view ResultBar() {
   var hints = 0
 
   tray = workshop.tray
+  lids = par_lids(tray)
+  goal = "Then your lids become a daily puzzle. Use just {lid_total(tray.par)} to earn a star."
+  (title, message) = if inspection.is_won and workshop.kit is some(kit) {
+    (won_title, against_par(kit.lids.size, tray.par))
+  } else {
+    (goal_title, goal)
+  }
+
+  messages = [goal, against_par(tray.par, tray.par), against_par(tray.par + 1, tray.par)]
+  labels = List.filled_by(tray.par + 1, shown => "{hint_label(shown, tray.par)}")
 
   <section class="result" class.won={inspection.is_won} aria-label="Result">
-    if inspection.is_won and workshop.kit is some(kit) {
-      <hgroup>
-        <h2>"Always one egg over!"</h2>
-        <p>{against_par(kit.lids.size, tray.par)}</p>
-      </hgroup>
-    } else {
-      <hgroup>
-        <h2>"Turn every egg green"</h2>
-        <p>
-          "Then your lids become a daily puzzle. Use just {lid_total(tray.par)} to earn a star."
-        </p>
-      </hgroup>
-    }
-
+    <hgroup>
+      <h2><Steady text={title} room_for={[goal_title, won_title]}/></h2>
+      <p><Steady text={message} room_for={messages}/></p>
+    </hgroup>
     <div class="hints">
-      for lid in par_lids(tray)[..@hints] { <LoneLid piece={lid}/> }
+      for i, lid in lids {
+        if i < @hints { <LoneLid piece={lid}/> } else { <RoomForLid piece={lid}/> }
+      }
     </div>
     <div class="row">
-      if workshop.best(tray) is some(best) and not inspection.is_won {
-        <button class="ghost" on.click={workshop.replace_card(best.card)}>
-          <Icon name={icons.history}/>"Back to your best"
-        </button>
-      }
-
       <button class="ghost" on.click={@hints = (@hints + 1) % (tray.par + 1)}>
-        <Icon name={icons.lightbulb}/>{hint_label(@hints, tray.par)}
+        <Icon name={icons.lightbulb}/><Steady text={labels[@hints]} room_for={labels}/>
       </button>
-      if inspection.is_won {
-        <a class="button primary" href={puzzle_link(workshop.card)}>
-          <Icon name={icons.calendar_days}/>"Play or print it"
-        </a>
-      }
+      <div class="onward">
+        if inspection.is_won {
+          <a class="button primary" href={puzzle_link(workshop.card)}>
+            <Icon name={icons.calendar_days}/>"Play or print it"
+          </a>
+        } else if workshop.best(tray) is some(best) {
+          <button class="ghost" on.click={workshop.replace_card(best.card)}>
+            <Icon name={icons.history}/>"Back to your best"
+          </button>
+        }
+      </div>
     </div>
   </section>
 }

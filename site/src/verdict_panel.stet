@@ -3,6 +3,7 @@ import ./drawing { Carton, Egg, Picture, Ring, cell_under }
 import ./grid { Cell }
 import ./inspection
 import ./keys { arrow_step }
+import ./steady { Steady }
 import ./survey { Verdict }
 import ./words { egg_total, place_name }
 import ./workshop
@@ -52,7 +53,9 @@ pub view VerdictPanel(edit chosen: Cell, edit hovered: Cell?) {
       </Picture>
       <p id="verdict-keys" class="keys">"Arrows point at another egg."</p>
     </div>
-    <p id="verdict-status" role="status">{tally()}</p>
+    <p id="verdict-status" role="status">
+      <Steady text={tally()} room_for={[near_miss(tray.egg_count(), tray.egg_count())]}/>
+    </p>
     <ul class="row legend muted">
       <li class="green">"Can be left out"</li>
       <li class="red">"Can't"</li>
@@ -88,5 +91,10 @@ fn tally() -> Text {
   if workshop.kit is none { return "Every egg is undecided until the lids are ready." }
   if not inspection.is_finished { return "Searching…" }
   if inspection.is_won { return "All {egg_total(count)} can be left out!" }
-  "{inspection.green_count} of {egg_total(count)} can be left out. Reshape the lids to free the other {inspection.red_count}."
+  near_miss(inspection.green_count, inspection.red_count)
+}
+
+// This is the longest tally.
+fn near_miss(green: Int, red: Int) -> Text {
+  "{green} of {egg_total(workshop.tray.egg_count())} can be left out. Reshape the lids to free the other {red}."
 }

@@ -4,7 +4,7 @@
 import assert from "node:assert/strict";
 import { setTimeout as sleep } from "node:timers/promises";
 import { withTab } from "./chromium.mjs";
-import { findPictures } from "./pictures.mjs";
+import { drawnCut, findPictures } from "./pictures.mjs";
 
 // For half a second, Stet drops a second tap that lands on another control.
 const betweenTapsMs = 600;
@@ -14,7 +14,7 @@ async function findBoard(tab) {
   return (await findPictures(tab, "#cutting-board"))[0];
 }
 
-async function expectCut(tab, cut) { assert.equal((await findBoard(tab)).painted(), cut); }
+async function expectCut(tab, cut) { assert.equal(await drawnCut(tab), cut); }
 
 // `across` is how far along the button the spot is, as a share of its width.
 async function expectHints(tab, across, counts) {
@@ -50,6 +50,7 @@ await withTab(async tab => {
   await tab.scrollTo(".result");
   await tab.click("Back to your best");
   await expectCut(tab, "AABB-A.BB-CCCC");
+  await tab.scrollTo(".cutting");
   await tab.click("Undo");
   await expectCut(tab, "ABBB-A.BB-CCCC");
 

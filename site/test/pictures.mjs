@@ -25,6 +25,18 @@ export async function findPictures(tab, selector) {
   return found.map(place => new Picture(place, colorAt));
 }
 
+// Spells the cut from where each lid's bumps lie, since a scrap's pixels don't have its color.
+export function drawnCut(tab) {
+  return tab.run(() => {
+    const all = selector => [...document.querySelectorAll(`#cutting-board ${selector}`)];
+    const holds = (outer, inner) => outer.left < inner.left && inner.right < outer.right && outer.top < inner.top && inner.bottom < outer.bottom;
+    return all(".cup").map((cup, i) => {
+      const bump = all(".lid circle").find(it => holds(cup.getBoundingClientRect(), it.getBoundingClientRect()));
+      return (i > 0 && cup.cx.baseVal.value === 0 ? "-" : "") + (bump?.closest(".lid").dataset.letter ?? ".");
+    }).join("");
+  });
+}
+
 // Colors are judged as an eye would, so the page's own shades can change.
 export function colorName([r, g, b]) {
   if (g > r + 50 && g > b + 30) return "green";

@@ -1,0 +1,3 @@
+.steady { display: grid; }
+.steady > * { grid-area: 1 / 1; }
+[data-unseen]::before { content: attr(data-unseen); visibility: hidden; }
