@@ -13,14 +13,17 @@ const patienceMs = 60_000;
 const pixelRatio = 2;
 const contentTypes = { ".html": "text/html", ".js": "text/javascript", ".css": "text/css", ".svg": "image/svg+xml" };
 
-// Calls `check` with a tab, and then stops the browser and the server. `check` is also given a
-// function that kills the browser without warning, starts it again, and returns the new tab.
+// Calls `check` with a tab, and then stops the browser and the server. `check` is also given the
+// functions below, each of which returns a new tab.
 export async function withTab(check) {
   const server = await serve(process.env.SITE);
   const profile = await mkdtemp(join(tmpdir(), "eggs-"));
   const { port } = server.address();
   let browser = new Browser(profile);
 
+  const openWindow = () => browser.openTab(port, { newWindow: true });
+
+  // Kills the browser without warning, and starts it again.
   async function crash() {
     await browser.kill();
     browser = new Browser(profile);
@@ -28,7 +31,7 @@ export async function withTab(check) {
   }
 
   try {
-    await check(await browser.openTab(port), crash);
+    await check(await browser.openTab(port), { openWindow, crash });
   } finally {
     await browser.close();
     server.close();
@@ -50,8 +53,8 @@ class Browser {
     this.send = connect(this.chromium);
   }
 
-  async openTab(port) {
-    const { targetId } = await this.send("Target.createTarget", { url: "about:blank" });
+  async openTab(port, options) {
+    const { targetId } = await this.send("Target.createTarget", { url: "about:blank", ...options });
     const { sessionId } = await this.send("Target.attachToTarget", { targetId, flatten: true });
     const tab = new Tab((method, params) => this.send(method, params, sessionId), port);
     await tab.resize(1280, 1100);
@@ -118,9 +121,12 @@ class Tab {
   async fixDate() {
     await this.send("Page.enable");
     await this.send("Emulation.setTimezoneOverride", { timezoneId: "UTC" });
-    await this.send("Page.addScriptToEvaluateOnNewDocument", {
-      source: `Date.now = () => Date.parse("2027-03-01T09:00Z") + Math.floor(performance.now())`,
-    });
+    await this.runAsPagesOpen(() => Date.now = () => Date.parse("2027-03-01T09:00Z") + Math.floor(performance.now()));
+  }
+
+  // Like `run`, but in each page from now on, before its own script.
+  runAsPagesOpen(code, ...args) {
+    return this.send("Page.addScriptToEvaluateOnNewDocument", { source: `(${code})(...${JSON.stringify(args)})` });
   }
 
   // Puts the clock on by a day, without running any timer.
@@ -166,9 +172,11 @@ class Tab {
     }
   }
 
+  mouse(type, [x, y]) { return this.send("Input.dispatchMouseEvent", { type, x, y, button: "left", clickCount: 1 }); }
+
   async drag(from, to) {
-    for (const [type, [x, y]] of [["mouseMoved", from], ["mousePressed", from], ["mouseMoved", to], ["mouseReleased", to]]) {
-      await this.send("Input.dispatchMouseEvent", { type, x, y, button: "left", clickCount: 1 });
+    for (const [type, point] of [["mouseMoved", from], ["mousePressed", from], ["mouseMoved", to], ["mouseReleased", to]]) {
+      await this.mouse(type, point);
     }
   }
 

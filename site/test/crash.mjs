@@ -8,7 +8,7 @@ import { findPictures } from "./pictures.mjs";
 // A save reaches the disk well within this, and Chromium's own delay for localStorage is longer.
 const savingMs = 3000;
 
-await withTab(async (tab, crash) => {
+await withTab(async (tab, { crash }) => {
   await tab.visit("/");
   let [board] = await findPictures(tab, "#cutting-board");
 
