@@ -1,7 +1,8 @@
 import random
-import test_tabs { BrowserTab, open_tab }
+import test_tabs { BrowserTab, css, open_tab, wait }
 import ./helpers { at }
-import ./screen { cut, drawn_lids, point }
+import ./screen { cut, cut_winner, drawn_lids, point }
+import ./tray { par_cut }
 
 with test_tabs
 
@@ -166,4 +167,81 @@ test "two tabs on three trays agree with plain lists of cuts" {
       expect watched.is_disabled("Redo") == expected.later.is_empty()
     }
   }
+}
+
+const three_lids = "AABB-A.BB-CCCC"
+
+fn record(tab: BrowserTab, on_tray: Tray) -> Text { tab.texts(css("#record-{on_tray.name}"))[0] }
+
+test "a tap at any moment after a win stays in both tabs, and a win that was shown counts" {
+  set_time_limit(2m)
+  (pressed_after, held_for) = each((0ms, 0ms), (0ms, 1s), (230ms, 20ms), (240ms, 0ms), (1s, 0ms))
+  var tabs: List<BrowserTab> = [open_tab("/")]
+  if each(false, true) { tabs.push(open_tab("/")) }
+  tab = tabs[0]
+  cut(tab, [at(2, 1), at(2, 0)])
+  wait(pressed_after)
+  point(tab, board, at(0, 0))
+  tab.pointer_down()
+  wait(held_for)
+  has_shown_win = tab.is_visible("Always one egg over!")
+  expect has_shown_win == (pressed_after + held_for >= 240ms)
+  tab.pointer_up()
+  wait(1s)
+  for watched in tabs {
+    expect drawn(watched, :dozen) == ".ABB-D.BB-CCCC"
+    expect record(watched, :dozen) == if has_shown_win { "Won with 3 lids" } else { "12 eggs" }
+  }
+
+  for spelling in [three_lids, first_cut] {
+    tab.click("Undo")
+    expect drawn(tab, :dozen) == spelling
+  }
+}
+
+// Each of these cuts wins, and none has been searched yet.
+fn open_on_winners(browser: Str) -> BrowserTab {
+  tab = open_tab("/", browser)
+  cuts = `"dozen":"` + three_lids + `","square":"` + par_cut(:square) + `"`
+  tab.store(:local, storage_key, `{"drafts":{` + cuts + `}}`)
+  tab
+}
+
+type Deed = find_win | open_tray | ask_for_hint | win_elsewhere | cut_elsewhere
+
+// A tab that saves at the same moment as another has seen nothing of that save. So the late tab
+// here has a browser of its own, and what it wrote there is put on top of what the player saved.
+test "no save that's made at the same moment takes away the player's cut, history or best" {
+  set_time_limit(2m)
+  late = open_on_winners("late")
+  deed = each(Deed.all)
+  if deed is :open_tray | :win_elsewhere | :cut_elsewhere { late.click("Square") }
+  if deed is :ask_for_hint { late.click("Show a winning lid") }
+  if deed is :cut_elsewhere { late.click("Clear") }
+  if deed is :find_win | :win_elsewhere { wait(1s) }
+  writes = late.stored_keys(:unsent).map(key => (key, late.stored(:unsent, key)))
+  expect writes.is_empty() == (deed == :ask_for_hint)
+  late.close()
+
+  tab = open_on_winners("player")
+  cut(tab, [at(1, 0), at(2, 0)])
+  cut_winner(tab)
+  tab.click("Clear")
+  for (key, text) in writes { tab.store(:unsent, key, text) }
+  expect drawn(tab, :dozen) == "....-....-...." and tab.is_enabled("Undo")
+  tab.reload()
+  tab.click("Dozen")
+  expect drawn(tab, :dozen) == "....-....-...." and record(tab, :dozen) == "Won with 2 lids"
+  expect record(tab, :square) == if deed == :win_elsewhere { "Won with 2 lids" } else { "16 eggs" }
+  tab.click("Square")
+  expect (drawn(tab, :square) == blank_square) == (deed == :cut_elsewhere)
+}
+
+test "a tab that has missed a later win doesn't put an earlier one back as the best" {
+  tab = open_on_winners("tab")
+  later = `{"dozen":"AAAB-C.BB-CCCB"}`
+  tab.store(:unsent, storage_key, `{"drafts":{},"best_cuts":` + later + `}`, is_heard: false)
+  wait(1s)
+  tab.click("Back to your best")
+  expect drawn(tab, :dozen) == "AAAB-C.BB-CCCB"
 }
