@@ -2,7 +2,8 @@
 // is, whether the browser was asked to print, and what outlasts a crash.
 import { spawn } from "node:child_process";
 import { once } from "node:events";
-import { mkdtemp, readFile, rm } from "node:fs/promises";
+import { existsSync } from "node:fs";
+import { cp, mkdtemp, readFile, rm } from "node:fs/promises";
 import { createServer } from "node:http";
 import { tmpdir } from "node:os";
 import { extname, join } from "node:path";
@@ -17,25 +18,39 @@ const contentTypes = { ".html": "text/html", ".js": "text/javascript", ".css": "
 // functions below, each of which returns a new tab.
 export async function withTab(check) {
   const server = await serve(process.env.SITE);
-  const profile = await mkdtemp(join(tmpdir(), "eggs-"));
+  const folder = await mkdtemp(join(tmpdir(), "eggs-"));
+  const [profile, wreck] = [join(folder, "profile"), join(folder, "wreck")];
   const { port } = server.address();
   let browser = new Browser(profile);
 
   const openWindow = () => browser.openTab(port, { newWindow: true });
 
-  // Kills the browser without warning, and starts it again.
-  async function crash() {
-    await browser.kill();
+  function start() {
     browser = new Browser(profile);
     return browser.openTab(port);
   }
 
+  async function restart() {
+    await browser.close();
+    return start();
+  }
+
+  // Kills the browser without warning, and starts it again. From the second call on, it starts with
+  // what the first kill left on the disk, so that several things can be tried after one crash.
+  async function crash() {
+    await browser.kill();
+    const [from, to] = existsSync(wreck) ? [wreck, profile] : [profile, wreck];
+    await rm(to, { recursive: true, force: true, maxRetries: 5 });
+    await cp(join(from, "Default"), join(to, "Default"), { recursive: true });
+    return start();
+  }
+
   try {
-    await check(await browser.openTab(port), { openWindow, crash });
+    await check(await browser.openTab(port), { openWindow, restart, crash });
   } finally {
     await browser.close();
     server.close();
-    await rm(profile, { recursive: true, force: true, maxRetries: 5 });
+    await rm(folder, { recursive: true, force: true, maxRetries: 5 });
   }
 }
 

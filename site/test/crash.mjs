@@ -1,25 +1,78 @@
 #!/usr/bin/env node
-// What the player has cut and won is still there after the browser is killed.
+// What the player has cut and won is still there after the browser is killed, whatever they do as
+// the page opens.
 import assert from "node:assert/strict";
 import { setTimeout as sleep } from "node:timers/promises";
 import { withTab } from "./chromium.mjs";
-import { findPictures } from "./pictures.mjs";
+import { drawnCut, findPictures } from "./pictures.mjs";
 
 // A save reaches the disk well within this, and Chromium's own delay for localStorage is longer.
 const savingMs = 3000;
 
-await withTab(async (tab, { crash }) => {
-  await tab.visit("/");
-  let [board] = await findPictures(tab, "#cutting-board");
+const cuts = { Score: "AAAA.-.....-.....-.....", Flat: "AAAAA.-......-......-......-......", Dozen: "AABB-A.BB-CCCC" };
 
-  // Lid A loses its last egg, and lid C takes it.
-  await tab.drag(board.point(2, 1), board.point(2, 0));
+// What a crash took comes back from IndexedDB. This holds up the first database that's opened, so
+// that a click is sure to be early.
+function slowDisk(ms) {
+  const open = IDBFactory.prototype.open;
+  window.diskIsAwake = new Promise(wake => IDBFactory.prototype.open = function (...args) {
+    IDBFactory.prototype.open = open;
+    const request = open.apply(this, args);
+    request.addEventListener("success", event => {
+      event.stopImmediatePropagation();
+      setTimeout(() => wake(request.dispatchEvent(new Event("success"))), ms);
+    }, { once: true });
+    return request;
+  });
+}
+
+async function cut(tab, tray, from, to) {
+  await tab.click(tray);
+  const [board] = await findPictures(tab, "#cutting-board");
+  await tab.drag(board.point(...from), board.point(...to));
+}
+
+// Returns the name of the tray that was tapped.
+async function tapCorner(tab) {
+  const { x, y, width, height } = await tab.boxOf("#cutting-board .cup");
+  await tab.clickAt(x + width / 2, y + height / 2);
+  return tab.run(() => document.querySelector(".trays [aria-pressed=true]").ariaLabel);
+}
+
+async function expectWork(tab, tapped) {
+  await tab.waitForText("Won with 3 lids");
+  for (const [tray, saved] of Object.entries(cuts)) {
+    await tab.click(tray);
+    const drawn = await drawnCut(tab);
+    const withTap = tray === "Dozen" ? ".ABB-D.BB-CCCC" : "." + saved.slice(1);
+    assert.ok(drawn === saved || tray === tapped && drawn === withTap, `the ${tray} has ${drawn}`);
+  }
+}
+
+const firstSteps = [
+  [0, async () => {}],
+  [500, tab => tab.click("Dozen")],
+  [500, tapCorner],
+];
+
+await withTab(async (tab, { restart, crash }) => {
+  await tab.visit("/");
+  await cut(tab, "Score", [0, 0], [0, 3]);
+  tab = await restart();
+  await tab.visit("/");
+  await cut(tab, "Flat", [0, 0], [0, 4]);
+  await cut(tab, "Dozen", [2, 1], [2, 0]);
   await tab.waitForText("Won with 3 lids");
   await sleep(savingMs);
 
-  tab = await crash();
-  await tab.visit("/");
-  await tab.waitForText("Won with 3 lids");
-  [board] = await findPictures(tab, "#cutting-board");
-  assert.equal(board.painted(), "AABB-A.BB-CCCC");
+  for (const [delayMs, firstStep] of firstSteps) {
+    tab = await crash();
+    await tab.runAsPagesOpen(slowDisk, delayMs);
+    await tab.visit("/");
+    const tapped = await firstStep(tab);
+    await tab.run(() => diskIsAwake);
+    await expectWork(tab, tapped);
+    await tab.visit("/");
+    await expectWork(tab, tapped);
+  }
 });
