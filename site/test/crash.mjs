@@ -49,10 +49,18 @@ async function expectWork(tab, tapped) {
   }
 }
 
+async function tapCornerOf(tray, tab) {
+  await tab.click(tray);
+  return tapCorner(tab);
+}
+
+// Each has how long the disk takes. The crash took the Dozen's last cut, and the Flat's only one.
 const firstSteps = [
   [0, async () => {}],
   [500, tab => tab.click("Dozen")],
   [500, tapCorner],
+  [500, tab => tapCornerOf("Flat", tab)],
+  [4000, tab => tapCornerOf("Dozen", tab)],
 ];
 
 await withTab(async (tab, { restart, crash }) => {
