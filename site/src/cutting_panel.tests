@@ -1,6 +1,6 @@
 import test_tabs { BrowserTab, css, open_tab, wait }
 import ./helpers { at }
-import ./screen { cut, drawn_lids, point }
+import ./screen { all_saved, cut, drawn_lids, point }
 import ./tray { Tray }
 
 with test_tabs
@@ -131,7 +131,7 @@ test "a winning stroke that's taken back doesn't replace the best" {
 test "no stroke saves anything until it's let go, however long it's held" {
   set_time_limit(2m)
   tab = open_with_best()
-  saved = tab.stored(:unsent, "one-egg-over")
+  saved = all_saved(tab)
   eggs = Tray.dozen.eggs()
   for from in eggs {
     for to in eggs.filter(egg => egg.touches(from)) {
@@ -141,7 +141,7 @@ test "no stroke saves anything until it's let go, however long it's held" {
       wait(1s)
       tab.press("escape")
       tab.pointer_up()
-      expect tab.stored(:unsent, "one-egg-over") == saved
+      expect all_saved(tab) == saved
     }
   }
 }

@@ -20,9 +20,10 @@ task inspect {
   }
 }
 
-// A stroke that's under way may yet be taken back, so its win waits until it's let go.
+// A stroke that's under way may yet be taken back, so its win waits until it's let go. One that
+// hasn't changed the card yet holds nothing up.
 task record_win {
-  run while @is_won and not workshop.is_stroking
+  run while @is_won and workshop.is_card_kept
 
   if Win.of(workshop.card) is some(win) { workshop.save_win(win) }
 }

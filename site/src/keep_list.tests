@@ -1,8 +1,8 @@
 import test_tabs { BrowserTab, css, open_tab, wait }
 import ./helpers { at }
 import ./screen {
-  ask, cut, drawn_lids, drawn_verdicts, open_on, open_searched, point, said, shows_nothing,
-  storage_key,
+  all_saved, ask, cut, drawn_lids, drawn_verdicts, open_on, open_searched, point, said,
+  shows_nothing, storage_key,
 }
 
 with test_tabs
@@ -56,7 +56,7 @@ test "another choice ends the offer, and changes no cut, color, history or save"
     wait(1s)
   }
 
-  saved = tab.stored(:unsent, storage_key)
+  saved = all_saved(tab)
   for (choice, count, change) in [
     ("B", 1, "Give row 3, column 1 to C."),
     ("C", 9, "Give row 1, column 3 to A."),
@@ -71,7 +71,7 @@ test "another choice ends the offer, and changes no cut, color, history or save"
     expect tab.is_disabled("Another") == (count == 1) and tab.count(css(".nudge-mark")) == 1
     expect drawn_lids(tab, board, :dozen) == first_cut
     expect tab.is_disabled("Undo") and tab.is_enabled("Redo") == has_redo
-    expect tab.stored(:unsent, storage_key) == saved
+    expect all_saved(tab) == saved
   }
 }
 

@@ -63,3 +63,66 @@ pub fn Notebook.keep_win(edit self, win: Win) {
   if @best(tray) is some(best) and best.lid_count() < win.lid_count() { return }
   @best_cuts[tray.name] = win.card.spelled()
 }
+
+// The bests that another notebook has with fewer lids than this one's.
+pub fn Notebook.better_wins_in(self, other: Notebook) -> List<Win> {
+  differing = Tray.all.filter(tray => other.text(:best(tray)) != @text(:best(tray)))
+  differing.filter_map(tray => {
+    (theirs, own) = (try other.best(tray), try @best(tray))
+    if theirs.lid_count() < own.lid_count() { some(theirs) } else { none }
+  })
+}
+
+// A part of the notebook that's saved by itself.
+pub type Entry = open_tray | draft(Tray) | best(Tray)
+
+pub fn all_entries() -> List<Entry> {
+  claim every entry: Entry { result.has(entry) }
+
+  [Entry.open_tray]
+    + Tray.all.map(tray => Entry.draft(tray))
+    + Tray.all.map(tray => Entry.best(tray))
+}
+
+fn Notebook.text(self, entry: Entry) -> Text? {
+  match entry {
+    :open_tray => @open_tray
+    :draft(tray) => @drafts.get(tray.name)
+    :best(tray) => @best_cuts.get(tray.name)
+  }
+}
+
+pub fn Notebook.with_entries(self, texts: Map<Entry, Text>) -> Notebook {
+  claim every entry: Entry { result.text(entry) == (texts.get(entry) else @text(entry)) }
+
+  var notebook = self
+  for entry, text in texts {
+    match entry {
+      :open_tray => notebook.open_tray = text
+      :draft(tray) => notebook.drafts[tray.name] = text
+      :best(tray) => notebook.best_cuts[tray.name] = text
+    }
+  }
+
+  notebook
+}
+
+// What has to be saved. An entry that's unchanged is left out, since another tab's may be newer.
+pub fn Notebook.changes_since(self, before: Notebook) -> Map<Entry, Text> {
+  claim every entry: Entry {
+    result.get(entry) == if @text(entry) == before.text(entry) { none } else { @text(entry) }
+  }
+
+  entries = all_entries()
+  var texts = Map<Entry, Text>()
+  for done, entry in entries {
+    invariant every other: Entry {
+      is_listed = entries[..done].has(other) and @text(other) != before.text(other)
+      texts.get(other) == if is_listed { @text(other) } else { none }
+    }
+
+    if @text(entry) is some(text) and before.text(entry) != text { texts[entry] = text }
+  }
+
+  texts
+}

@@ -57,14 +57,17 @@ type Winners = List<Winner> where it.size <= 8
 test "after any wins, each tray's last cut and its best come back from the saved text" (
   winners: Winners,
 ) {
-  var notebook = Notebook()
+  var notebook = Notebook(), entries = Map<Entry, Text>()
   for winner in winners {
     card = card_of(winner.tray, winner.spelling)
+    before = copy notebook
     notebook.keep_draft(card)
     notebook.keep_win(Win.of(card) else panic("{winner.name} doesn't win"))
+    for entry, text in notebook.changes_since(before) { entries[entry] = text }
   }
 
-  reloaded = json.decode<Notebook>(json.encode(notebook))
+  // Earlier versions saved it whole.
+  reloaded = each(Notebook().with_entries(entries), json.decode<Notebook>(json.encode(notebook)))
   for tray in Tray.all {
     own = winners.filter(winner => winner.tray == tray)
     best = own.last_where(winner => own.all(other => winner.lids <= other.lids))

@@ -1,8 +1,8 @@
 import test_tabs { BrowserTab, TabStorageArea, css, open_blank_tab, open_tab, wait }
 import ./helpers { at }
 import ./screen {
-  ask, cut, drawn_lids, drawn_verdicts, load_cut, notebook_with, open_on, open_searched, point,
-  said, shows_nothing, storage_key,
+  all_saved, ask, cut, drawn_lids, drawn_verdicts, load_cut, notebook_with, open_on, open_searched,
+  point, said, shows_nothing, storage_key, store_cut,
 }
 import ./tray { Tray }
 
@@ -59,7 +59,7 @@ test "looking, Another and No thanks change no cut, color, packing, history or s
   tab = open_searched()
   for label in ["Clear", "Undo"] { tab.click(label) }
   wait(1s)
-  saved = tab.stored(:unsent, storage_key)
+  saved = all_saved(tab)
   packing = drawn_lids(tab, "#packing-board", :dozen)
   for label in ["Nudge me", "Another", "No thanks"] {
     tab.click(label)
@@ -69,7 +69,7 @@ test "looking, Another and No thanks change no cut, color, packing, history or s
     expect drawn_verdicts(tab, :dozen) == "oooo-xoox-oooo"
     expect drawn_lids(tab, "#packing-board", :dozen) == packing
     expect tab.is_disabled("Undo") and tab.is_enabled("Redo")
-    expect tab.stored(:unsent, storage_key) == saved
+    expect all_saved(tab) == saved
   }
 }
 
@@ -138,7 +138,7 @@ test "no look, offer or message outlasts a change of cut, tray or screen, or com
   set_time_limit(2m)
   (spelling, time) = each((first_cut, 0s), (first_cut, 1s), ("AAA.-AAAB-ABBB", 1s))
   tab = open_tab("/?lids=AAAA-A.BB-ABBB&tray=dozen")
-  tab.store(:unsent, storage_key, notebook_with(:dozen, spelling))
+  store_cut(tab, :dozen, spelling)
   tab.click("Cut your own lids")
   for way in ["tap", "stroke", "redo", "tray", "screen"] {
     wait(1s)
@@ -256,12 +256,17 @@ test "a nudge that wins at par earns the star, even when nothing can be saved" {
   expect tab.count(css("#record-dozen .star")) == 1
 }
 
-// An earlier version's tab saves in :local.
+// An earlier version's tab saves the whole notebook, in one area or the other.
 test "Do it gives way to a cut that this tab hasn't heard of yet" {
   tab = open_searched()
   ask(tab)
-  area: TabStorageArea = each(:unsent, :local)
-  tab.store(area, storage_key, notebook_with(:dozen, "....-AAAA-...."), is_heard: false)
+  newer = "....-AAAA-...."
+  if each(none, some(TabStorageArea.unsent), some(TabStorageArea.local)) is some(area) {
+    tab.store(area, storage_key, notebook_with(:dozen, newer), is_heard: false)
+  } else {
+    store_cut(tab, :dozen, newer, is_heard: false)
+  }
+
   tab.click("Do it")
   expect drawn_lids(tab, board, :dozen) == "....-AAAA-...."
   expect shows_nothing(tab) and tab.is_disabled("Undo")
@@ -272,7 +277,7 @@ test "Do it gives way to a cut that this tab hasn't heard of yet" {
 test "Do it goes ahead after an unheard cut on another tray, and keeps that too" {
   tab = open_searched()
   ask(tab)
-  tab.store(:unsent, storage_key, notebook_with(:fifteen, "AAA..-.....-....."), is_heard: false)
+  store_cut(tab, :fifteen, "AAA..-.....-.....", is_heard: false)
   tab.click("Do it")
   tab.reload()
   expect drawn_lids(tab, board, :dozen) == "AAAB-A.BB-ACCC"
@@ -323,11 +328,11 @@ test "the focus stays by the board when its button goes, or is disabled" {
   wait(1s)
   expect said(tab) == [no_nudge] and tab.is_focused(css("#nudge"))
   for label in ["Do it", "Another", "No thanks", "Nudge me"] {
-    tab.store(:unsent, storage_key, notebook_with(:dozen, first_cut))
+    store_cut(tab, :dozen, first_cut)
     wait(1s)
     ask(tab)
     tab.focus(label)
-    tab.store(:unsent, storage_key, notebook_with(:dozen, "....-AAAA-...."))
+    store_cut(tab, :dozen, "....-AAAA-....")
     wait(1s)
     expect shows_nothing(tab) and tab.is_focused(css("#nudge"))
   }

@@ -2,6 +2,7 @@ import test_tabs { BrowserTab, css, open_blank_tab, open_tab, wait }
 import ./helpers { at }
 import ./screen {
   cut, cut_winner, drawn_cells, drawn_lids, egg_at, notebook_with, open_searched, storage_key,
+  store_cut,
 }
 
 with test_tabs
@@ -75,7 +76,7 @@ test "the hint button keeps its place and size, on any tray, in any window, won 
   tab.visit("/")
   for tray in Tray.all {
     // The search finds the tray's first win, and then there's a best to go back to.
-    tab.store(:unsent, storage_key, notebook_with(tray, par_cut(tray)))
+    store_cut(tab, tray, par_cut(tray))
     if tray != :dozen { tab.click(tray.title) }
     expect tab.is_visible("Searching…")
     expect_still_hint_button(tab, tray)
@@ -90,7 +91,7 @@ test "the hint button keeps still as a search ends with red eggs" {
   set_time_limit(2m)
   tab = open_tab("/")
   tab.resize(each(320, 412, 900), 568)
-  tab.store(:unsent, storage_key, notebook_with(:dozen, ".AAA-AAAA-AAAA"))
+  store_cut(tab, :dozen, ".AAA-AAAA-AAAA")
   tab.click(css("#verdict-board {egg_at(at(1, 1))}"))
   expect tab.is_visible("Searching…")
   expect_still_hint_button(tab, :dozen)

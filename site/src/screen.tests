@@ -86,13 +86,25 @@ pub fn open_searched() -> BrowserTab {
   tab
 }
 
+// This is how earlier versions saved a cut.
 pub fn notebook_with(tray: Tray, spelling: Str) -> Text {
   "\{\"open_tray\":\"{tray.name}\",\"drafts\":\{\"{tray.name}\":\"{spelling}\"}}"
 }
 
-// Reloads the page with just this cut saved, and waits for the search to end.
+// Saves a cut as another tab would.
+pub fn store_cut(tab: BrowserTab, tray: Tray, spelling: Str, is_heard: Bool = true) {
+  tab.store(:unsent, "{storage_key}/cut/{tray.name}", spelling, is_heard: is_heard)
+}
+
+// Each key that's saved, with its text.
+pub fn all_saved(tab: BrowserTab) -> List<(Text, Text?)> {
+  tab.stored_keys(:unsent).map(key => (key, tab.stored(:unsent, key)))
+}
+
+// Reloads the page on this cut, and waits for the search to end.
 pub fn load_cut(tab: BrowserTab, tray: Tray, spelling: Str) {
-  tab.store(:unsent, storage_key, notebook_with(tray, spelling))
+  store_cut(tab, tray, spelling)
+  tab.store(:unsent, "{storage_key}/open", tray.name)
   tab.reload()
   wait(1s)
 }

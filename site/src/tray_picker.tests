@@ -1,7 +1,9 @@
-import test_tabs { BrowserTab, css, open_blank_tab, open_tab, wait }
+import test_tabs { BrowserTab, TabStorageArea, css, open_tab, wait }
 import ./card { Card }
 import ./helpers { at }
-import ./screen { cut, cut_winner, drawn_lids, drawn_verdicts, egg_at, open_searched }
+import ./screen {
+  all_saved, cut, cut_winner, drawn_lids, drawn_verdicts, egg_at, open_searched, store_cut,
+}
 
 with test_tabs
 
@@ -107,20 +109,21 @@ test "two tabs that search at the same time both keep their wins" {
 
 test "what an earlier version saved is carried over, and left as it was" {
   earlier = `{"open_tray":"square","drafts":{"dozen":"AAA.-....-....","square":"AAAA-....-....-...."},"best_cuts":{"dozen":"AAAA-A.BB-ABBB"}}`
-  tab = open_blank_tab()
-  tab.store(:local, "one-egg-over", earlier)
-  tab.visit("/")
+  area: TabStorageArea = each(:local, :unsent)
+  tab = open_tab("/")
+  tab.store(area, "one-egg-over", earlier)
+  tab.reload()
   cut(tab, [at(3, 0), at(3, 3)])
   tab.reload()
   expect drawn_lids(tab, "#cutting-board", :square) == "AAAA-....-....-BBBB"
   tab.click("Dozen")
   expect drawn_lids(tab, "#cutting-board", :dozen) == "AAA.-....-...."
-  expect record(tab) == "Won with 2 lids" and tab.stored(:local, "one-egg-over") == earlier
+  expect record(tab) == "Won with 2 lids" and tab.stored(area, "one-egg-over") == earlier
 }
 
 test "opening a tray doesn't overwrite a cut that this tab hasn't heard of yet" {
   tab = open_tab("/")
-  tab.store(:unsent, "one-egg-over", `{"drafts":{"square":"AAAA-....-....-...."}}`, is_heard: false)
+  store_cut(tab, :square, "AAAA-....-....-....", is_heard: false)
   tab.click("Square")
   tab.reload()
   expect drawn_lids(tab, "#cutting-board", :square) == "AAAA-....-....-...."
@@ -130,15 +133,15 @@ test "opening any tray saves only which one is open, and shows its newest cut" {
   tab = open_tab("/")
   for tray in Tray.all.reversed() {
     newest = "A" + Card(tray).spelled()[1..]
-    rest = `"drafts":{"` + tray.name + `":"` + newest + `"},"best_cuts":{}}`
-    tab.store(:unsent, "one-egg-over", `{` + rest, is_heard: false)
+    store_cut(tab, tray, newest, is_heard: false)
+    rest = all_saved(tab).filter(entry => entry.0 != "one-egg-over/open")
     tab.click(tray.title)
-    expect tab.stored(:unsent, "one-egg-over") == `{"open_tray":"` + tray.name + `",` + rest
+    expect all_saved(tab) == rest + [("one-egg-over/open", some("{tray.name}"))]
     expect drawn_lids(tab, "#cutting-board", tray) == newest
   }
 }
 
-test "until the first save, a cut in an earlier version's tab is followed too" {
+test "until a tray's cut is saved, one in an earlier version's tab is followed too" {
   tab = open_tab("/")
   tab.store(:local, "one-egg-over", `{"drafts":{"square":"AAAA-....-....-...."}}`)
   tab.click("Square")

@@ -1,25 +1,17 @@
 // The state of the player's design.
-import storage
 import ./card { Card }
 import ./drafts { Drafts }
 import ./grid { Cell }
 import ./kit { Kit }
-import ./notebook { Notebook }
 import ./nudge { Nudge }
+import ./saves { saved_notebook }
 import ./stroke { Stroke }
 import ./tray { Tray }
 import ./win { Win }
 
-const storage_key = "one-egg-over"
-
-// Only :unsent outlasts a crash. What earlier versions left in :local stands in until the first
-// save.
-live earlier = storage.slot(storage_key, Notebook(), on.outside_change: follow_other_tab())
-
-live saved =
-  storage.slot(storage_key, @earlier.value, area: :unsent, on.outside_change: follow_other_tab())
-
+live saved = saved_notebook(on.outside_change: follow_other_tab())
 live notebook = @saved.value
+pub live has_save_failed = @saved.has_failed
 
 // Reading a best cut takes a search, so these don't follow the drafts, which change at each stroke.
 live records = @notebook.without_drafts()
@@ -35,6 +27,7 @@ live kept_card = @drafts.on(@tray).card
 pub live card = if @stroke is some(stroke) { stroke.card } else { @kept_card }
 pub live kit = kit_on(@card)
 pub live is_stroking = @stroke is not none
+pub live is_card_kept = @card == @kept_card
 pub live stroke_tip = @stroke?.tip
 pub live can_undo = @drafts.on(@tray).history.can_undo()
 pub live can_redo = @drafts.on(@tray).history.can_redo()
@@ -50,7 +43,10 @@ fn save() {
   @saved.change(it => it.keep_draft(draft))
 }
 
-pub fn save_win(win: Win) { @saved.change(it => it.keep_win(win)) }
+// If another tab has changed the cut meanwhile, it may have a later win too.
+pub fn save_win(win: Win) {
+  @saved.change(it => if it.draft(win.card.tray) == win.card { it.keep_win(win) })
+}
 
 pub fn open_tray(tray: Tray) {
   if tray == @tray { return }
@@ -69,7 +65,6 @@ fn follow_other_tab() {
 // may wipe out.
 fn begin_change() {
   @stroke = none
-  @earlier.read_again()
   @saved.read_again()
 }
 

@@ -1,7 +1,7 @@
 import random
-import test_tabs { BrowserTab, css, open_tab, wait }
+import test_tabs { BrowserTab, css, open_tab, role, wait }
 import ./helpers { at }
-import ./screen { cut, cut_winner, drawn_lids, point }
+import ./screen { all_saved, cut, cut_winner, drawn_lids, point, storage_key, store_cut }
 import ./tray { par_cut }
 
 with test_tabs
@@ -70,7 +70,7 @@ test "neither Undo nor Redo wipes out a cut that this tab hasn't heard of yet" {
   cut(tab, [at(0, 1), at(0, 3)])
   tab.click("Clear")
   tab.click("Undo")
-  tab.store(:unsent, storage_key, `{"drafts":{"dozen":"....-AAAA-...."}}`, is_heard: false)
+  store_cut(tab, :dozen, "....-AAAA-....", is_heard: false)
   for label in each("Undo", "Redo", "Clear Undo").words() { tab.click(label) }
   expect drawn(tab, :dozen) == "....-AAAA-...." and tab.is_disabled("Undo")
   tab.reload()
@@ -101,6 +101,26 @@ test "the trays keep their cuts and histories when nothing can be saved" {
   expect drawn(tab, :dozen) == first_cut
   tab.click("Square")
   expect drawn(tab, :square) == "....-....-....-AAAA" and tab.is_enabled("Undo")
+}
+
+test "a failed save is reported until the next one, which saves every tray's cut" {
+  tab = open_tab("/")
+  tab.set_storage_full(true)
+  change_two_trays(tab)
+  expect tab.texts(role(:alert)) == ["Your changes couldn't be saved on this device. Dismiss"]
+  if each(false, true) {
+    tab.click("Dismiss")
+    expect tab.count(role(:alert)) == 0
+  }
+
+  tab.set_storage_full(false)
+  tab.click("Flat")
+  expect tab.count(role(:alert)) == 0
+  tab.reload()
+  tab.click("Dozen")
+  expect drawn(tab, :dozen) == "....-....-...."
+  tab.click("Square")
+  expect drawn(tab, :square) == "....-....-....-AAAA"
 }
 
 type Step = open | cut | undo | redo | reload
@@ -219,7 +239,7 @@ test "no save that's made at the same moment takes away the player's cut, histor
   if deed is :ask_for_hint { late.click("Show a winning lid") }
   if deed is :cut_elsewhere { late.click("Clear") }
   if deed is :find_win | :win_elsewhere { wait(1s) }
-  writes = late.stored_keys(:unsent).map(key => (key, late.stored(:unsent, key)))
+  writes = all_saved(late)
   expect writes.is_empty() == (deed == :ask_for_hint)
   late.close()
 
@@ -239,8 +259,8 @@ test "no save that's made at the same moment takes away the player's cut, histor
 
 test "a tab that has missed a later win doesn't put an earlier one back as the best" {
   tab = open_on_winners("tab")
-  later = `{"dozen":"AAAB-C.BB-CCCB"}`
-  tab.store(:unsent, storage_key, `{"drafts":{},"best_cuts":` + later + `}`, is_heard: false)
+  store_cut(tab, :dozen, first_cut, is_heard: false)
+  tab.store(:unsent, "{storage_key}/best/dozen", "AAAB-C.BB-CCCB", is_heard: false)
   wait(1s)
   tab.click("Back to your best")
   expect drawn(tab, :dozen) == "AAAB-C.BB-CCCB"

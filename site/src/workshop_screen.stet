@@ -6,6 +6,7 @@ import ./grid { Cell }
 import ./nudging
 import ./packing_panel { PackingPanel }
 import ./result_bar { ResultBar }
+import ./save_warning { SaveWarning }
 import ./tray_picker { TrayPicker }
 import ./verdict_panel { VerdictPanel }
 import ./workshop
@@ -58,6 +59,7 @@ pub view WorkshopScreen() {
     <TrayPicker/>
     <Panels key={workshop.tray}/>
     <ResultBar key={workshop.tray}/>
+    if workshop.has_save_failed { <SaveWarning/> }
   </main>
 }
 
