@@ -1,4 +1,5 @@
 import ./puzzle_screen { PuzzleScreen }
+import ./workshop
 import ./workshop_screen { WorkshopScreen }
 
 // Both screens are at one path, so that any host of plain files can serve a shared link.
@@ -12,7 +13,7 @@ view PageByName(tray: Text = "", lids: Text? = none) at "/index.html" {
 view Screen(tray: Text, lids: Text?) {
   if lids is some(spelling) {
     <PuzzleScreen tray={tray} lids={spelling} key={(tray, spelling)}/>
-  } else {
+  } else if workshop.is_open {
     <WorkshopScreen/>
   }
 }

@@ -5,6 +5,9 @@ import ./notebook { Entry, Notebook, all_entries }
 
 const storage_key = "one-egg-over"
 
+// If the disk is slower than this, the page goes ahead, but it saves nothing until that answers.
+const longest_wait = 2s
+
 fn key_of(entry: Entry) -> Text {
   match entry {
     :open_tray => "{storage_key}/open"
@@ -26,17 +29,32 @@ fn read_entries() -> Map<Entry, Text> {
 // `on.outside_change` runs when the notebook takes in something that this tab didn't save.
 pub helper saved_notebook(on.outside_change) {
   // Earlier versions saved it whole, at first in :local. That stands in for any missing entry.
-  live oldest = storage.slot(storage_key, Notebook(), on.outside_change: on.outside_change())
+  live oldest = storage.slot(storage_key, Notebook(), on.outside_change: take_in())
+  live older = storage.slot(storage_key, @oldest.value, area: :unsent, on.outside_change: take_in())
+  live other_tabs = storage.watch(storage_key, on.outside_change: take_in())
 
-  live older =
-    storage.slot(storage_key, @oldest.value, area: :unsent, on.outside_change: on.outside_change())
-
-  live other_tabs = storage.watch(storage_key, on.outside_change: read_again())
-  var stored = read_entries()
+  var stored = @older.value.with_entries(read_entries())
   var unsaved = Map<Entry, Text>()  // These are tried again at each change.
+  var is_restored = false
+  var is_overdue = false
 
-  pub live value = @older.value.with_entries(@stored).with_entries(@unsaved)
+  pub live value = @stored.with_entries(@unsaved)
+  pub live is_ready = @is_restored or @is_overdue
   pub live has_failed = not @unsaved.is_empty()
+
+  // What a crash took is put back a moment after the page opens, unless its key is written first.
+  // Nothing says when that's over, but a call for files waits its turn behind it.
+  task wait_for_restore {
+    _ = await Storage.files(storage_key)
+    read_again()
+    @is_restored = true
+    store_unsaved()
+  }
+
+  task stop_waiting {
+    await sleep(longest_wait)
+    @is_overdue = true
+  }
 
   pub fn change(make_change: fn(edit Notebook)) {
     read_again()
@@ -46,11 +64,15 @@ pub helper saved_notebook(on.outside_change) {
   pub fn read_again() {
     @oldest.read_again()
     @older.read_again()
-    texts = read_entries()
-    if texts == @stored { return }
-    known = copy @value
-    @unsaved.retain((entry, _) => texts.get(entry) == @stored.get(entry))
-    @stored = texts
+    take_in()
+  }
+
+  fn take_in() {
+    newest = @older.value.with_entries(read_entries())
+    if newest == @stored { return }
+    (known, changes) = (copy @value, newest.changes_since(@stored))
+    @unsaved.retain((entry, _) => not changes.has(entry))
+    @stored = newest
 
     // Two tabs may have saved wins on one tray at once, and the worse one may have landed last.
     for win in @value.better_wins_in(known) { write(it => it.keep_win(win)) }
@@ -65,11 +87,13 @@ pub helper saved_notebook(on.outside_change) {
   }
 
   fn store_unsaved() {
-    for entry, text in copy @unsaved {
-      if Storage.set(:unsent, key_of(entry), text) {
-        @stored[entry] = text
-        _ = @unsaved.swap_remove(entry)
-      }
+    if not @is_restored { return }
+    var written = Map<Entry, Text>()
+    for entry, text in @unsaved {
+      if Storage.set(:unsent, key_of(entry), text) { written[entry] = text }
     }
+
+    @stored = @stored.with_entries(written)
+    @unsaved.retain((entry, _) => not written.has(entry))
   }
 }

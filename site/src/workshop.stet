@@ -22,6 +22,15 @@ pub var tray = @notebook.tray()
 var drafts = Drafts(@notebook)
 var stroke: Stroke? = none
 
+// After a crash, the cuts that the page starts with may be old ones, which mustn't be built on.
+pub var is_open = false
+
+task open_when_ready {
+  await until @saved.is_ready
+  @tray = @notebook.tray()
+  @is_open = true
+}
+
 live kept_card = @drafts.on(@tray).card
 
 pub live card = if @stroke is some(stroke) { stroke.card } else { @kept_card }
