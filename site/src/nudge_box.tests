@@ -400,3 +400,44 @@ test "the board keeps still as an offer goes from a page that's scrolled to its 
   wait(1s)
   expect tab.bounding_boxes(still) == start
 }
+
+const sideways_phones = [(568, 320), (667, 375), (740, 360), (844, 390)]
+
+fn open_sideways(width: Int, height: Int, has_touch: Bool) -> BrowserTab {
+  tab = open_blank_tab()
+  if has_touch { tab.add_touch_screen() }
+  tab.resize(width, height)
+  tab.visit("/")
+  tab
+}
+
+// Presses "Nudge me" with its middle this far down the window.
+fn expect_offer_to_fit(tab: BrowserTab, height: Int, button_at: F64) {
+  tab.hover("Nudge me")
+  button = tab.bounding_box("Nudge me")
+  tab.scroll_by("Nudge me", 0.0, button.y + button.height / 2.0 - button_at)
+  start = tab.bounding_box(css(board))
+  ask(tab)
+  expect tab.bounding_box(css(board)) == start
+  expect not tab.overflows_horizontally(css("html, .cutting, #nudge"))
+  parts = tab.bounding_boxes(css("#nudge p, #nudge button"))
+  expect parts.size == 5 and not parts.any(part => part.overlaps(start))
+  for part in parts + [start] { expect 0.0 <= part.y and part.y + part.height <= F64(height) }
+  eggs = tab.bounding_boxes(css("{board} .cup"))
+  expect eggs[1].x - eggs[0].x >= 30.0
+}
+
+test "on a sideways phone, the board and an offer fit together" {
+  set_time_limit(2m)
+  (width, height) = each(sideways_phones)
+  tab = open_sideways(width, height, true)
+  wait(1s)
+  expect_offer_to_fit(tab, height, F64(height - 24))
+  expect said(tab) == first_offer
+  load_cut(tab, :flat, "AAAAAA-AAABBB-CC.BBB-CCCBBB-CCCCCB")
+  expect_offer_to_fit(tab, height, F64(height - 24))
+  expect said(tab) == [
+    "Nudge 1 of 56",
+    "Give row 5, column 4 to B. Give row 5, column 5 to B. Then 12 of 30 eggs can be left out.",
+  ]
+}
