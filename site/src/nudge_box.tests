@@ -441,3 +441,25 @@ test "on a sideways phone, the board and an offer fit together" {
     "Give row 5, column 4 to B. Give row 5, column 5 to B. Then 12 of 30 eggs can be left out.",
   ]
 }
+
+table near_miss(tray: Tray) -> Str {
+  :dozen   => first_cut
+  :fifteen => "AABCC-A.BCC-AABBC"
+  :square  => "AAAA-BBBB-CCCC-CCC."
+  :score   => "AAAAA-BBBBB-CCCCC-DDDD."
+  :crate   => "AAABB-AAABB-CC.BB-CCDDD-CCDDD"
+  :flat    => flat_cut
+}
+
+test "any tray fits a sideways phone with an offer, if Nudge me is in the window's lower half" {
+  set_time_limit(2m)
+  (width, height) = each(sideways_phones[..] + [(568, 414), (915, 340), (932, 430)])
+  tab = open_sideways(width, height, width != 740)
+  for tray in Tray.all {
+    load_cut(tab, tray, near_miss(tray))
+    for button_at in [height - 20, height / 2] {
+      expect_offer_to_fit(tab, height, F64(button_at))
+      tab.click("No thanks")
+    }
+  }
+}
