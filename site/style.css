@@ -142,7 +142,7 @@ h1 { font-size: clamp(1.75rem, 4vw, 2.4rem); }
 
 .stamp.low { top: 81%; }
 
-@media (max-width: 56rem) {
+@media (max-width: 56rem), (max-width: 64rem) and (max-height: 30rem) {
   .panels { grid-template-columns: repeat(2, minmax(0, 1fr)); gap: 0.5rem; }
   .panel { padding: 0.75rem 0.6rem 0.5rem; }
   .panel h2 { font-size: 1.05rem; }
@@ -150,6 +150,20 @@ h1 { font-size: clamp(1.75rem, 4vw, 2.4rem); }
   .panel:not(.cutting) { grid-row: span 4; }
   .panel:not(.cutting) > p.muted { display: none; }
   .panel [role="status"] { font-size: 0.875rem; }
+}
+
+/* On a sideways phone the offer goes beside the board. The board is about half the window's height,
+   and ends level with "Nudge me", so it's all in sight whenever that's in the window's lower half. */
+@media (max-width: 64rem) and (max-height: 30rem) and (orientation: landscape) {
+  .cutting {
+    --picture-height: max(10.5rem, 50svh + 0.5rem);
+    grid-template: auto auto 1fr auto auto / minmax(0, 3fr) minmax(0, 4fr);
+  }
+
+  .cutting > :is(h2, .muted) { grid-column: span 2; }
+  .cutting > .board { grid-row: span 2; }
+  .cutting > .row { display: grid; grid-area: 4 / 2 / span 2; grid-template: subgrid / repeat(3, auto); }
+  .asking { grid-column: span 3; }
 }
 
 .print-controls { --gap: 1.5rem; justify-content: center; margin-bottom: 1rem; }

@@ -71,6 +71,8 @@ const windows = [
   (320, 980), (360, 980), (412, 980), (480, 980), (768, 1020), (900, 650), (1280, 600),
 ]
 
+const sideways_windows = [(568, 320), (844, 390)]
+
 // Scrolls to the end of the page and drags slowly, expecting the board to keep still.
 fn drag_on_still_board(tab: BrowserTab, board: Str, cells: [Cell]) {
   wait(500ms)
@@ -91,7 +93,7 @@ fn drag_on_still_board(tab: BrowserTab, board: Str, cells: [Cell]) {
 test "the cutting board keeps still during a stroke, in any window" {
   set_time_limit(2m)
   tab = open_tab("/")
-  for (width, height) in windows {
+  for (width, height) in windows[..] + sideways_windows {
     tab.resize(width, height)
 
     // From a near miss to a win, and then to no bare egg, and to a scrap.
@@ -121,7 +123,7 @@ test "no list of keys covers a picture, in any window" {
   tab = open_blank_tab()
   for address in ["/", flat_puzzle] {
     tab.visit(address)
-    for (width, height) in windows {
+    for (width, height) in windows[..] + sideways_windows {
       tab.resize(width, height)
       lists = tab.bounding_boxes(css(".keys"))
       expect lists.size == tab.count(css("[role='application']"))

@@ -446,7 +446,7 @@ table near_miss(tray: Tray) -> Str {
   :dozen   => first_cut
   :fifteen => "AABCC-A.BCC-AABBC"
   :square  => "AAAA-BBBB-CCCC-CCC."
-  :score   => "AAAAA-BBBBB-CCCCC-DDDD."
+  :score   => "AAABB-AAABB-CC.BB-CCCCC"
   :crate   => "AAABB-AAABB-CC.BB-CCDDD-CCDDD"
   :flat    => flat_cut
 }
@@ -455,8 +455,11 @@ test "any tray fits a sideways phone with an offer, if Nudge me is in the window
   set_time_limit(2m)
   (width, height) = each(sideways_phones[..] + [(568, 414), (915, 340), (932, 430)])
   tab = open_sideways(width, height, width != 740)
+  tab.set_frame_rate(4)
   for tray in Tray.all {
-    load_cut(tab, tray, near_miss(tray))
+    store_cut(tab, tray, near_miss(tray))
+    tab.click(tray.title)
+    wait(1s)
     for button_at in [height - 20, height / 2] {
       expect_offer_to_fit(tab, height, F64(button_at))
       tab.click("No thanks")

@@ -74,6 +74,7 @@ test "the hint button keeps its place and size, on any tray, in any window, won 
   if has_touch { tab.add_touch_screen() }
   tab.resize(width, height)
   tab.visit("/")
+  tab.set_frame_rate(4)
   for tray in Tray.all {
     // The search finds the tray's first win, and then there's a best to go back to.
     store_cut(tab, tray, par_cut(tray))
