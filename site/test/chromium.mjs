@@ -132,6 +132,9 @@ class Tab {
   // The page's buttons and text are larger on one.
   useTouchScreen() { return this.send("Emulation.setTouchEmulationEnabled", { enabled: true }); }
 
+  // This is the browser's own setting, which is usually 16.
+  setFontSize(size) { return this.send("Page.setFontSizes", { fontSizes: { standard: size } }); }
+
   // It's always 2027-03-01, as in the page tests, so that the day's egg is always the same one.
   async fixDate() {
     await this.send("Page.enable");
