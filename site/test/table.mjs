@@ -32,10 +32,63 @@ async function dragToTray(tab) {
   await tab.touch("touchEnd");
 }
 
+// Where the table is on the page, at each font size and width.
+async function places(tab) {
+  const found = {};
+  for (const fontSize of [16, 20, 24]) {
+    await tab.setFontSize(fontSize);
+    for (const width of [288, 320, 360, 412, 568, 900]) {
+      await tab.resize(width, 740);
+      await tab.scrollTo("html", "start");
+      found[`size ${fontSize}, ${width} wide`] = await tab.boxOf("#play-table");
+    }
+  }
+
+  return found;
+}
+
+async function press(tab, label) {
+  await tab.scrollTo(label.startsWith("Day") ? ".days" : ".play > .row");
+  await tab.click(label);
+}
+
+async function dragLidOnto(tab, lid, other) {
+  await tab.scrollTo("#play-table");
+  const middles = [];
+  for (const letter of [lid, other]) {
+    const { x, y, width, height } = await tab.boxOf(`#play-table [data-letter=${letter}] circle`);
+    middles.push([x + width / 2, y + height / 2]);
+  }
+
+  await tab.drag(...middles);
+}
+
+// Midnight may come in the middle of a drag.
+async function passMidnight(tab) {
+  await tab.skipDay();
+  await tab.run(() => document.dispatchEvent(new Event("visibilitychange", { bubbles: true })));
+}
+
+const changes = [
+  ["still to cover", tab => tab.scrollTo("#play-table").then(() => dragToTray(tab))],
+  ["Packed", tab => press(tab, "Show me how")],
+  ["The egg for Mar 1", passMidnight],
+  ["has to stay bare", tab => press(tab, "Day after")],
+  ["Some lids overlap", tab => press(tab, "Show me how").then(() => tab.screenshot()).then(() => dragLidOnto(tab, "A", "B"))],
+];
+
 await withTab(async tab => {
   await tab.useTouchScreen();
   for (const [fontSize, width] of [[20, 360], [24, 412], [16, 288]]) {
     await openPuzzle(tab, fontSize, width);
     await dragToTray(tab);
+  }
+
+  await openPuzzle(tab, 16, 360);
+  const start = await places(tab);
+  for (const [words, change] of changes) {
+    await change(tab);
+    await tab.waitForText(words);
+    assert.deepEqual(await places(tab), start, `the table moved for "${words}"`);
   }
 });
