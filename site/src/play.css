@@ -1,6 +1,7 @@
 .play { display: grid; gap: 0.6rem; text-align: center; }
 .row { justify-content: center; }
 h2 { margin: 0; font: 700 1.4rem / 1 var(--font-heading); }
+h2 > :global(.steady) { align-items: center; }
 
 /* Room is kept for Today, so that neither the arrows nor the table move when it comes and goes. */
 .days {
@@ -17,9 +18,4 @@ h2 { margin: 0; font: 700 1.4rem / 1 var(--font-heading); }
 @media (max-width: 34rem) {
   .days { grid-template-columns: auto minmax(0, 12rem) auto 4rem; }
   h2 { font-size: 1.1rem; }
-}
-
-/* The table mustn't move under a finger when the message above it grows or shrinks. */
-@media (max-width: 56rem) {
-  [role="status"] { min-height: 2lh; }
 }

@@ -6,6 +6,7 @@ import ./attempt { Attempt, Progress }
 import ./calendar
 import ./play_table { PlayTable }
 import ./puzzle { Puzzle, egg_on }
+import ./steady { Steady }
 import ./words { egg_total }
 
 // The lids stay where they are from one day to the next, as real ones would.
@@ -25,19 +26,17 @@ pub view Play(puzzle: Puzzle, edit today: Date) {
     @day = @today
   }
 
+  (undated, dated) = ("Today's egg", "The egg for {locale.date(@day, :month_and_day)}")
+  to_cover = puzzle.kit.tray.egg_count() - 1
+
+  // The words above the table keep their room, or it would move under a finger as they change.
   <div class="play">
     <div class="days">
       <button class="ghost icon" aria-label="Day before" on.click={move_day(-1)}>
         <Icon name={icons.chevron_left}/>
       </button>
       <h2>
-        {
-          if @day == @today {
-            "Today's egg"
-          } else {
-            "The egg for {locale.date(@day, :month_and_day)}"
-          }
-        }
+        <Steady text={if @day == @today { undated } else { dated }} room_for={[undated, dated]}/>
       </h2>
       <button class="ghost icon" aria-label="Day after" on.click={move_day(1)}>
         <Icon name={icons.chevron_right}/>
@@ -46,7 +45,9 @@ pub view Play(puzzle: Puzzle, edit today: Date) {
         <button class="small" on.click={go_to_today()}>"Today"</button>
       }
     </div>
-    <p id="play-status" role="status">{describe(@progress, puzzle.kit.tray.egg_count() - 1)}</p>
+    <p id="play-status" role="status">
+      <Steady text={describe(@progress, to_cover)} room_for={all_messages(to_cover)}/>
+    </p>
     <PlayTable attempt={edit @attempt} spare={@spare} progress={@progress}/>
     <div class="row">
       <button on.click={@attempt.turn(:right, @attempt.middle())}>
@@ -77,4 +78,10 @@ fn describe(progress: Progress, to_cover: Int) -> Text {
       "Cover every egg but the starred one. Drag a lid to move it, and tap to turn it."
     :bare(count) => "{egg_total(count)} still to cover."
   }
+}
+
+// There's one of each kind, with the largest count.
+fn all_messages(to_cover: Int) -> List<Text> {
+  kinds = [Progress.packed, :spare_covered, :overlapping, :bare(to_cover), :bare(to_cover - 1)]
+  kinds.map(progress => describe(progress, to_cover))
 }
