@@ -34,7 +34,12 @@ It's written in Stet, whose pages are experimental. It has only been tried in Ch
   the lid's letter shows through, and a drag or a tap on it goes to the lid.
 - /index.html shows whatever / shows, with or without a puzzle in the link.
 - On a phone as narrow as 320 pixels, the page doesn't scroll sideways, and each picture, caption and
-  button lies inside its own panel.
+  button lies inside its own panel. That's promised at the usual text size only.
+- A saved cut changes only when the player changes that tray's cut, and a best only when a win replaces
+  it. Hints, opening a tray, a crash and an idle tab never take one away.
+- A board stays under the finger for the whole of a drag. The puzzle's table does so whatever the
+  message above it says, at font sizes up to 24 and on screens as narrow as 288 pixels.
+- The hint button keeps its place and size from one tap to the next, on every tray.
 
 The brief left these open, so they were decided here.
 
@@ -50,7 +55,8 @@ The brief left these open, so they were decided here.
 - Lids may be turned and flipped, as card can be. They may not hang over the tray's edge.
 - Connected means side to side. A lid that's cut in two becomes two pieces, and a piece that's too
   small is a dashed scrap. Nothing is searched while there's a scrap.
-- The eggs are colored during a stroke, but nothing is saved until it's let go, not even a win.
+- The eggs are colored during a stroke, but nothing of it is saved until it's let go, not even a win.
+  A finger that has changed nothing yet doesn't hold up the win of the cut that's under it.
 - The day's egg goes by the reader's own date, and comes round again after as many days as the tray
   has eggs. The sheet moves on at midnight, and starts on the day that it's printed.
 - A device that wakes with the puzzle still in view may take a minute to notice that the day has
@@ -69,6 +75,21 @@ The owner decided these.
 - **The table keeps its date until the player picks another.** Opening or reloading a puzzle starts
   at today. The heading says "Today's egg" only while that date is today, and otherwise there's a
   "Today" button. No change of date moves a lid.
+- **The table's letter keys go by the Latin letter that's typed,** so R, F and N do nothing on a
+  keyboard layout that types other letters.
+
+### Saving
+
+- **After a crash,** the cuts and wins come back whatever the player does as the page opens. The
+  design screen appears once the browser's storage has answered, which is usually at once.
+- **If that takes over two seconds,** it appears anyway, but saves nothing until the answer comes. A
+  cut that then comes back replaces one that was made on its tray meanwhile.
+- **If a save fails,** or has to wait like that, the page says so and goes on. It tries again at the
+  next change.
+- **Two tabs** can save at the same moment without harm, unless the player cuts the same tray in both.
+  Then the later cut stays.
+- **What earlier versions saved** is read, and left as it was. It stands in for each cut or best until
+  this version saves one in its place.
 
 ### Nudges
 
@@ -81,8 +102,8 @@ The owner decided these.
 - **Order.** The most eggs left out comes first, then the fewest eggs changed, then the new cut's
   spelling in ASCII order, where a dot comes before A.
 - **Looking.** Nothing is offered, and the page doesn't say that there's no nudge, until every change
-  has been searched to the end. That should take under five seconds on the Flat. The rest of the page
-  keeps responding, and "Stop" ends the look with no answer.
+  has been searched to the end. That should take under five seconds on the Flat, which is promised on
+  a desk computer only. The rest of the page keeps responding, and "Stop" ends the look with no answer.
 - **The offer.** Each egg that would change is marked on the cutting board, with its new letter or as
   bare, and has a sentence, in reading order. "Another" shows the next nudge, and the first again
   after the last. It's disabled when there's only one. "No thanks" puts the offer away.
@@ -96,12 +117,13 @@ The owner decided these.
 - **Keys and screens.** All of it works by the keys without losing the focus, and a screen reader
   reads the offer. The marks are plain on any color of lid, hide no lid's letter, and don't block a
   drag. The cutting board doesn't move as an offer comes or goes, and on a phone it fits on the
-  screen together with the offer.
+  screen together with the offer. That includes sideways phones down to 568 × 320, where the eggs'
+  middles are still at least 30 pixels apart.
 
 The ticket left these open, so they were decided here.
 
-- The offer stands in for the cut's summary, under the board. The room that it takes is kept after it
-  has gone, so that nothing slides.
+- The offer stands in for the cut's summary, under the board, or beside it on a sideways phone. The
+  room that it takes is kept after it has gone, so that nothing slides.
 - A stroke ends an offer as soon as it changes a lid, even if it's then taken back. One that changes
   nothing leaves it.
 - "Nudge me" stays enabled. During a look it does nothing, and during an offer it looks again.
@@ -120,7 +142,8 @@ The ticket left these open, so they were decided here.
   covers exactly the eggs that it covered before. It can still be reshaped by hand.
 - **How long it lasts.** The choice lasts through "Do it", and through any other change that leaves
   its letter on the board. It goes back to "No lid" when the letter leaves the board, another tray or
-  screen is opened here, or the page is reloaded. It isn't saved, and each tab has its own.
+  screen is opened here, or the page is reloaded. It isn't saved, and each tab has its own. A stroke
+  that covers the kept lid ends the choice at once, even if it's then taken back.
 - **Changing it** ends an offer or a look under way, and doesn't start a new look. It changes no cut,
   color, Undo, Redo or save.
 
@@ -128,10 +151,16 @@ The ticket left these open, so they were decided here.
 
 - If there's no nudge with a lid kept, the page names that lid, since there may be one without it.
   Changing the choice ends that message too.
-- The list follows the board as it's drawn. So a scrap's letter is listed, and a stroke that covers all
-  of the kept lid ends the choice at once, even if it's then taken back.
+- The list follows the board as it's drawn. So a scrap's letter is listed.
 - The choice goes with the letter. If the kept lid is cut in two, the part that has its letter is kept.
 - "Keep" and "Nudge me" have a line of their own, between the offer and Undo, Redo and Clear.
+
+## Known bugs
+
+REVIEWS.md has the steps for both. The other bugs that it lists have been fixed.
+
+- After a quick stroke covers the kept lid, "Keep" may name a scrap of another lid.
+- In high contrast, the open tray's name can't be read.
 
 ## What's proved
 
@@ -181,6 +210,8 @@ with no lid over the tray's edge (`is_packing`, in packing.stet).
   (drafts.stet).
 - Saving a cut changes no other tray's saved cut, and saving a win or which tray is open changes none
   (notebook.stet).
+- A change picks out just the cuts and bests that it altered, to be written. Reading them in again
+  replaces just those (notebook.stet). The writing and reading themselves are only tested.
 - Only a winning cut can be saved as a best, or read back as one. It replaces just its own tray's
   best, unless that has fewer lids (win.stet, notebook.stet). Finding the old best and counting its
   lids are only tested.
@@ -192,8 +223,9 @@ with no lid over the tray's edge (`is_packing`, in packing.stet).
   drawing the answers.
 - **Spelling a cut and reading it back are only tested.** So no proof says that a link or a save gives
   back the same cut. The spelling also breaks ties between nudges.
-- **Nothing is proved about two tabs at once.** If both save at the same moment, one's cut can be
-  lost, even when nobody is using the other tab (REVIEWS.md).
+- **Nothing is proved about two tabs at once, or about a crash.** Both are only tested. The wait after
+  a crash relies on Stet answering a call for files only once it has put back what was lost. Its
+  guides don't promise that, so site/test/crash.mjs checks it.
 - **The proofs say that an answer is right if it comes.** They don't say how long it takes, and they
   take the trays' numbers from tray.stet on trust.
 
@@ -210,15 +242,18 @@ with no lid over the tray's edge (`is_packing`, in packing.stet).
   earns its star. That number isn't claimed to be the least possible.
 - That taps and strokes make the card that they should, which is compared with a plain model.
 - That a card's spelling, in a link or in storage, reads back as the same card, and that each tray's
-  cut and best come back. Also carrying over what an earlier version saved, and that a win outlasts
-  a browser that's killed three seconds later.
+  cut and best come back. Also carrying over what an earlier version saved.
+- That cuts and a win outlast a browser that's killed three seconds later, with an early click on a
+  tray or a board, and with a slow disk. Also that the page works if storage is blocked or stuck.
+- That no kind of save in another tab, made at the same moment, takes away a cut, a history or a best
+  with fewer lids. One such race is also run in two real windows.
 - That Undo and Redo bring back the right cuts. Two tabs on three trays are compared with a plain
   model. A tab that has missed another's save, and one that can't save, are tried too.
 - That the nudges are those of a plain model, on random cuts of three small trays with each lid kept
   and with none, and that the page shows them in the right words. Also when "Nudge me" is enabled,
   that nothing changes until "Do it", each way of going stale, the focus, and that the board keeps
-  still and fits with an offer in five sizes of window. The offer is in a live region, but no real
-  screen reader has been tried.
+  still and fits with an offer in five sizes of window, and on every tray on seven sideways phones. The
+  offer is in a live region, but no real screen reader has been tried.
 - What "Keep" lists, how long its choice lasts, its label and its keys. Also that choosing a lid ends
   an offer or a look, and changes no cut, color, Undo, Redo or save.
 - That the panels hold their pictures, captions and buttons in windows 320 and 360 pixels wide, on the
@@ -228,7 +263,9 @@ with no lid over the tray's edge (`is_packing`, in packing.stet).
 - That the table's date changes only when it's asked to, through midnights, prints, reloads and a
   device's sleep, and that /index.html shows what / does.
 - That a board keeps still during a drag or when "Today" appears, and that no list of keys covers a
-  picture, in seven sizes of window.
+  picture, in seven sizes of window or more. The table is also measured under each kind of message,
+  at three font sizes and six widths.
+- That the hint button keeps still on every tray in five sizes of window, even as a search ends.
 - That `is_packing` means what it should. The search is compared with a plain one that doesn't use
   it, on random sets for two small trays.
 - That the views show the right values, such as the verdicts for the lids that are on the board
@@ -251,11 +288,12 @@ It's all in site/src.
 | egg_set, search, survey, puzzle, win | The search, and what's concluded from it |
 | recut, nudge | The changes to one or two eggs, and which of them help |
 | card, stroke, drafts, attempt, bounds, notebook | Cutting and undoing, packing by hand, and what's saved |
-| workshop, inspection, nudging | The state of the design screen, the task that searches, and the look for a nudge |
-| outline, drawing, words, keys, calendar | What the views share |
+| workshop, saves, inspection, nudging | The state of the design screen, its storage, the task that searches, and the look for a nudge |
+| outline, drawing, steady, words, keys, calendar | What the views share |
 | The rest | The views, starting from app.stet |
 
 The page uses Stet's look, icons, tabs, toasts, shortcuts and undo. It leaves out
 widgets/list_keys, which moves along one axis, since the boards need two. "Keep" is the browser's own
 `<select>`, since its few plain letters need neither the markup of widgets/menus nor the typing of
-widgets/combobox.
+widgets/combobox. The warning of a failed save isn't a toast, since it has to go when a save works,
+and only a toast with a button of its own can be taken down.

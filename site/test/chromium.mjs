@@ -165,7 +165,7 @@ class Tab {
   }
 
   // Opens the page on a cut that has a red egg, and waits for the search. It's put where an earlier
-  // version saved, so this only works until the page has saved something itself.
+  // version saved, so this only works until the page has saved a cut or a tray itself.
   async openCut(tray, cut) {
     await this.visit("/");
     await this.run(text => localStorage.setItem("one-egg-over", text), JSON.stringify({ open_tray: tray, drafts: { [tray]: cut } }));
