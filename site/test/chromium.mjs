@@ -182,10 +182,10 @@ class Tab {
     return result.value;
   }
 
-  async waitForText(text) {
+  async waitForText(text, { isShown = true } = {}) {
     const deadline = Date.now() + patienceMs;
-    while (!await this.run(text => document.body?.innerText.includes(text), text)) {
-      if (Date.now() > deadline) throw new Error(`The page never said "${text}"`);
+    while (await this.run(text => document.body?.innerText.includes(text), text) !== isShown) {
+      if (Date.now() > deadline) throw new Error(`The page never ${isShown ? "said" : "stopped saying"} "${text}"`);
       await sleep(20);
     }
   }

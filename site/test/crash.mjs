@@ -30,6 +30,9 @@ async function cut(tab, tray, from, to) {
   await tab.click(tray);
   const [board] = await findPictures(tab, "#cutting-board");
   await tab.drag(board.point(...from), board.point(...to));
+
+  // On a busy machine the page may have opened before it could save, and then it says so.
+  await tab.waitForText("couldn't be saved", { isShown: false });
 }
 
 // Returns the name of the tray that was tapped.
