@@ -1,7 +1,7 @@
 import test_tabs { BrowserTab, css, open_blank_tab, open_tab, wait }
 import ./grid { Cell }
 import ./helpers { at }
-import ./screen { drawn_cells, egg_at, load_cut, point }
+import ./screen { board, drawn_cells, egg_at, first_cut, flat_cut, load_cut, open_sized, point }
 import ./tray { Tray }
 
 with test_tabs
@@ -9,9 +9,7 @@ with test_tabs
 const flat_puzzle = "/?lids=ABBCCC-ABBCCC-AB.CCC-ACCCCC-ACCCCC&tray=flat"
 
 test "every screen fits a phone" {
-  tab = open_blank_tab()
-  tab.resize(360, 740)
-  tab.visit("/")
+  tab = open_sized(360, 740, false)
   tab.click("Flat")
   for label in ["Show a winning lid", "Show another", "Show another"] { tab.click(label) }
   expect not tab.overflows_horizontally(css("html"))
@@ -39,13 +37,8 @@ fn expect_panels_to_hold_their_parts(tab: BrowserTab) {
 
 test "on a narrow phone, each picture, caption and button lies inside its own panel" {
   set_time_limit(2m)
-  (tray, spelling, bare) = each(
-    (Tray.dozen, "AABB-A.BB-ACCC", at(1, 1)),
-    (Tray.flat, "AABBBB-AAABBB-ACCBD.-CCCCDD-CCCDDD", at(2, 5)),
-  )
-  tab = open_blank_tab()
-  if each(false, true) { tab.add_touch_screen() }
-  tab.visit("/")
+  (tray, spelling, bare) = each((Tray.dozen, first_cut, at(1, 1)), (Tray.flat, flat_cut, at(2, 5)))
+  tab = open_sized(320, 640, each(false, true))
   load_cut(tab, tray, spelling)
   for width in [320, 360] {
     tab.resize(width, 640)
@@ -74,17 +67,17 @@ const windows = [
 const sideways_windows = [(568, 320), (844, 390)]
 
 // Scrolls to the end of the page and drags slowly, expecting the board to keep still.
-fn drag_on_still_board(tab: BrowserTab, board: Str, cells: [Cell]) {
+fn drag_on_still_board(tab: BrowserTab, picture: Str, cells: [Cell]) {
   wait(500ms)
   tab.scroll_by(css("h1"), 0.0, 2000.0)
-  point(tab, board, cells[0])
-  start = tab.bounding_box(css(board))
+  point(tab, picture, cells[0])
+  start = tab.bounding_box(css(picture))
   tab.pointer_down()
   for cell in cells[1..] {
-    point(tab, board, cell)
-    expect tab.bounding_box(css(board)) == start
+    point(tab, picture, cell)
+    expect tab.bounding_box(css(picture)) == start
     wait(500ms)
-    expect tab.bounding_box(css(board)) == start
+    expect tab.bounding_box(css(picture)) == start
   }
 
   tab.pointer_up()
@@ -97,9 +90,9 @@ test "the cutting board keeps still during a stroke, in any window" {
     tab.resize(width, height)
 
     // From a near miss to a win, and then to no bare egg, and to a scrap.
-    drag_on_still_board(tab, "#cutting-board", [at(2, 1), at(2, 0)])
+    drag_on_still_board(tab, board, [at(2, 1), at(2, 0)])
     expect tab.is_visible("Play or print it")
-    drag_on_still_board(tab, "#cutting-board", [at(2, 1), at(1, 1), at(0, 1)])
+    drag_on_still_board(tab, board, [at(2, 1), at(1, 1), at(0, 1)])
     for _ in 0..2 { tab.click("Undo") }
   }
 }

@@ -1,12 +1,9 @@
 import test_tabs { BrowserTab, css, open_tab, wait }
 import ./helpers { at }
-import ./screen { all_saved, cut, drawn_lids, point }
+import ./screen { all_saved, board, cut, drawn_lids, first_cut, point }
 import ./tray { Tray }
 
 with test_tabs
-
-const board = "#cutting-board"
-const first_cut = "AABB-A.BB-ACCC"
 
 fn drawn(tab: BrowserTab) -> Text { drawn_lids(tab, board, :dozen) }
 

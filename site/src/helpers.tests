@@ -18,6 +18,11 @@ pub fn cells_in(picture: Str) -> List<Cell> {
   cells
 }
 
+// Writes a symbol for each egg, with a dash between two rows, as a cut is spelled.
+pub fn spell(tray: Tray, symbol_at: fn(Cell) -> Text) -> Text {
+  tray.eggs().map(symbol_at).chunks(tray.columns).map(row => row.join("")).join("-")
+}
+
 pub fn card_of(tray: Tray, spelling: Str) -> Card {
   Card.read(tray, spelling) else panic("{spelling} doesn't fit the tray")
 }

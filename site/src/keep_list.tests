@@ -1,15 +1,11 @@
 import test_tabs { BrowserTab, css, open_tab, wait }
 import ./helpers { at }
 import ./screen {
-  all_saved, ask, cut, drawn_lids, drawn_verdicts, open_on, open_searched, point, said,
-  shows_nothing, storage_key,
+  all_saved, ask, board, cut, drawn_lids, drawn_verdicts, first_cut, flat_cut, open_on,
+  open_searched, point, record, said, shows_nothing,
 }
 
 with test_tabs
-
-const board = "#cutting-board"
-const first_cut = "AABB-A.BB-ACCC"
-const flat_cut = "AABBBB-AAABBB-ACCBD.-CCCCDD-CCCDDD"
 
 fn choices(tab: BrowserTab) -> List<Text> { tab.texts(css("#keep option")) }
 
@@ -44,7 +40,7 @@ test "only the nudges that keep the lid are offered, and the choice outlasts Do 
   tab.click("Do it")
   wait(1s)
   expect drawn_lids(tab, board, :dozen) == "AA.B-ACBB-ACCC" and chosen(tab) == "A"
-  expect tab.texts(css("#record-dozen")) == ["Won with 3 lids"]
+  expect record(tab, :dozen) == "Won with 3 lids"
 }
 
 test "another choice ends the offer, and changes no cut, color, history or save" {

@@ -1,22 +1,19 @@
-import test_tabs { BrowserTab, TabStorageArea, css, open_blank_tab, open_tab, wait }
-import ./helpers { at }
+import test_tabs { BrowserTab, TabStorageArea, css, open_tab, wait }
+import ./helpers { at, spell }
 import ./screen {
-  all_saved, ask, cut, drawn_lids, drawn_verdicts, load_cut, notebook_with, open_on, open_searched,
-  point, said, shows_nothing, storage_key, store_cut,
+  all_saved, ask, board, cut, drawn_lids, drawn_verdicts, first_cut, flat_cut, load_cut,
+  notebook_with, open_on, open_searched, open_sized, point, record, said, shows_nothing,
+  storage_key, store_cut,
 }
 import ./tray { Tray }
 
 with test_tabs
-
-const board = "#cutting-board"
-const first_cut = "AABB-A.BB-ACCC"
 
 const first_offer: List<Text> = [
   "Nudge 1 of 21",
   "Give row 1, column 3 to A. Then 12 of 12 eggs can be left out.",
 ]
 
-const flat_cut = "AABBBB-AAABBB-ACCBD.-CCCCDD-CCCDDD"
 const looking = "Looking for a nudge…"
 
 const no_nudge =
@@ -24,13 +21,11 @@ const no_nudge =
 
 // Spells the marks on the board, with a dot for an egg that would be bare, and _ for no mark.
 fn drawn_marks(tab: BrowserTab, tray: Tray) -> Text {
-  symbols = tray.eggs().map(egg => {
+  spell(tray, egg => {
     mark = "{board} .nudge-mark[transform='translate({egg.column * 100} {egg.row * 100})']"
     if tab.count(css(mark)) == 0 { return "_" }
     tab.texts(css("{mark} text")).join("") + ".".repeat(tab.count(css("{mark} .bare")))
   })
-
-  symbols.chunks(tray.columns).map(row => row.join("")).join("-")
 }
 
 fn green_count(tab: BrowserTab) -> Int { tab.count(css("#verdict-board .green")) }
@@ -195,14 +190,14 @@ test "another tab ends an offer by changing its tray, and by no other" {
 test "Do it makes the nudge that's shown, as one step, and its win is recorded" {
   tab = open_searched()
   ask(tab)
-  expect said(tab) == first_offer and tab.texts(css("#record-dozen")) == ["12 eggs"]
+  expect said(tab) == first_offer and record(tab, :dozen) == "12 eggs"
   tab.click("Another")
   expect said(tab)
     == ["Nudge 2 of 21", "Give row 3, column 1 to C. Then 12 of 12 eggs can be left out."]
   tab.click("Do it")
   expect shows_nothing(tab) and drawn_lids(tab, board, :dozen) == "AABB-A.BB-CCCC"
   wait(1s)
-  expect tab.texts(css("#record-dozen")) == ["Won with 3 lids"]
+  expect record(tab, :dozen) == "Won with 3 lids"
   tab.click("Undo")
   wait(1s)
   expect drawn_lids(tab, board, :dozen) == first_cut
@@ -243,7 +238,7 @@ test "two nudges take the Flat from two green eggs to a win, with no star" {
   tab.click("Do it")
   wait(1s)
   expect drawn_lids(tab, board, :flat) == "AAABBB-AAABBB-AACBD.-CACCDD-CCCCDD"
-  expect tab.texts(css("#record-flat")) == ["Won with 4 lids"] and tab.count(css(".star")) == 0
+  expect record(tab, :flat) == "Won with 4 lids" and tab.count(css(".star")) == 0
 }
 
 test "a nudge that wins at par earns the star, even when nothing can be saved" {
@@ -350,10 +345,7 @@ test "an answer doesn't take the focus from someone who has gone elsewhere" {
 
 // The Crate's board is the tallest, and this cut's first nudge has three sentences.
 fn open_crate(width: Int, height: Int, has_touch: Bool) -> BrowserTab {
-  tab = open_blank_tab()
-  if has_touch { tab.add_touch_screen() }
-  tab.resize(width, height)
-  tab.visit("/")
+  tab = open_sized(width, height, has_touch)
   load_cut(tab, :crate, "AAABB-AAABB-CC.BB-CCDDD-CCDDD")
   tab
 }
@@ -403,14 +395,6 @@ test "the board keeps still as an offer goes from a page that's scrolled to its 
 
 const sideways_phones = [(568, 320), (667, 375), (740, 360), (844, 390)]
 
-fn open_sideways(width: Int, height: Int, has_touch: Bool) -> BrowserTab {
-  tab = open_blank_tab()
-  if has_touch { tab.add_touch_screen() }
-  tab.resize(width, height)
-  tab.visit("/")
-  tab
-}
-
 // Presses "Nudge me" with its middle this far down the window.
 fn expect_offer_to_fit(tab: BrowserTab, height: Int, button_at: F64) {
   tab.hover("Nudge me")
@@ -430,7 +414,7 @@ fn expect_offer_to_fit(tab: BrowserTab, height: Int, button_at: F64) {
 test "on a sideways phone, the board and an offer fit together" {
   set_time_limit(2m)
   (width, height) = each(sideways_phones)
-  tab = open_sideways(width, height, true)
+  tab = open_sized(width, height, true)
   wait(1s)
   expect_offer_to_fit(tab, height, F64(height - 24))
   expect said(tab) == first_offer
@@ -454,7 +438,7 @@ table near_miss(tray: Tray) -> Str {
 test "any tray fits a sideways phone with an offer, if Nudge me is in the window's lower half" {
   set_time_limit(2m)
   (width, height) = each(sideways_phones[..] + [(568, 414), (915, 340), (932, 430)])
-  tab = open_sideways(width, height, width != 740)
+  tab = open_sized(width, height, width != 740)
   tab.set_frame_rate(4)
   for tray in Tray.all {
     store_cut(tab, tray, near_miss(tray))

@@ -1,6 +1,6 @@
 import test_tabs { BrowserTab, css, wait }
 import ./helpers { at }
-import ./screen { drawn_lids, drawn_verdicts, egg_at, open_searched }
+import ./screen { board, drawn_lids, drawn_verdicts, egg_at, open_searched }
 import ./tray { Tray }
 
 with test_tabs
@@ -48,6 +48,6 @@ test "a packing can be taken to the cutting board" {
   packing = drawn(tab)
   tab.click("Cut from this layout")
   wait(1s)
-  expect drawn_lids(tab, "#cutting-board", :dozen) == packing
+  expect drawn_lids(tab, board, :dozen) == packing
   expect drawn_verdicts(tab, :dozen) == "oooo-xoox-oooo"
 }

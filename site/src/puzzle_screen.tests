@@ -1,6 +1,6 @@
 import test_tabs { BrowserTab, css, open_blank_tab, open_tab, role, wait }
 import ./helpers { at }
-import ./screen { cut_winner, drawn_cells, drawn_lids, egg_at, open_searched }
+import ./screen { board, cut_winner, drawn_cells, drawn_lids, egg_at, open_searched }
 import ./tray { Tray }
 
 with test_tabs
@@ -21,7 +21,7 @@ test "only a winning set opens as a puzzle, and its link works in another browse
   friend = open_tab(link, browser: "friend")
   expect friend.is_visible("A puzzle of 2 lids, with a different egg on each of 12 days.")
   tab.back()
-  expect drawn_lids(tab, "#cutting-board", :dozen) == "AAAA-A.BB-ABBB"
+  expect drawn_lids(tab, board, :dozen) == "AAAA-A.BB-ABBB"
 }
 
 test "a link is refused if its lids miss an egg, are too small or can't be read" {

@@ -1,8 +1,7 @@
-import test_tabs { BrowserTab, css, open_blank_tab, open_tab, wait }
+import test_tabs { BrowserTab, css, open_tab, wait }
 import ./helpers { at }
 import ./screen {
-  cut, cut_winner, drawn_cells, drawn_lids, egg_at, notebook_with, open_searched, storage_key,
-  store_cut,
+  board, cut, cut_winner, drawn_cells, drawn_lids, egg_at, open_searched, open_sized, store_cut,
 }
 
 with test_tabs
@@ -26,7 +25,7 @@ test "a winning set can be brought back after it's been spoiled" {
   tab.click("Clear")
   tab.click("Back to your best")
   wait(1s)
-  expect drawn_lids(tab, "#cutting-board", :dozen) == "AAAA-A.BB-ABBB"
+  expect drawn_lids(tab, board, :dozen) == "AAAA-A.BB-ABBB"
   expect result(tab)[1] == "You did it with just 2 lids, which earns this tray's star."
 }
 
@@ -70,10 +69,7 @@ test "the hint button keeps its place and size, on any tray, in any window, won 
     (900, 650, false),
     (1280, 900, false),
   )
-  tab = open_blank_tab()
-  if has_touch { tab.add_touch_screen() }
-  tab.resize(width, height)
-  tab.visit("/")
+  tab = open_sized(width, height, has_touch)
   tab.set_frame_rate(4)
   for tray in Tray.all {
     // The search finds the tray's first win, and then there's a best to go back to.

@@ -1,10 +1,18 @@
-// Helpers for page tests, which read the pictures back. A picture is named by a CSS selector.
-import test_tabs { BrowserTab, css, open_tab, wait }
+// What the page tests share: ways to open the page, to play, and to read its pictures back. A
+// picture is named by a CSS selector.
+import test_tabs { BrowserTab, css, open_blank_tab, open_tab, wait }
 import ./grid { Cell }
-import ./helpers { at }
+import ./helpers { at, spell }
 import ./tray { Tray }
 
 pub const storage_key = "one-egg-over"
+pub const board = "#cutting-board"
+
+// What the Dozen starts with. This copy is apart from notebook.stet's, so that it checks that one.
+pub const first_cut = "AABB-A.BB-ACCC"
+
+// This frees only two eggs, and has many nudges.
+pub const flat_cut = "AABBBB-AAABBB-ACCBD.-CCCCDD-CCCDDD"
 
 fn number(text: Str) -> Int { text.trim().to_int() else panic("{text} isn't a number") }
 
@@ -47,8 +55,7 @@ pub fn drawn_lids(tab: BrowserTab, picture: Str, tray: Tray) -> Text {
     for cell in cells { over.get_or_insert(cell, "").add(letter) }
   }
 
-  symbols = tray.eggs().map(egg => over.get(egg) else ".")
-  symbols.chunks(tray.columns).map(row => row.join("")).join("-")
+  spell(tray, egg => over.get(egg) else ".")
 }
 
 pub fn point(tab: BrowserTab, picture: Str, cell: Cell) {
@@ -63,20 +70,30 @@ pub fn drag_through(tab: BrowserTab, picture: Str, cells: [Cell]) {
   tab.pointer_up()
 }
 
-pub fn cut(tab: BrowserTab, cells: [Cell]) { drag_through(tab, "#cutting-board", cells) }
+pub fn cut(tab: BrowserTab, cells: [Cell]) { drag_through(tab, board, cells) }
 
 // Spells the colors of the eggs, with o for green, x for red and ? for undecided.
 pub fn drawn_verdicts(tab: BrowserTab, tray: Tray) -> Text {
-  signs = tray.eggs().map(egg => {
+  spell(tray, egg => {
     class = attribute(tab, "#verdict-board {egg_at(egg)}", "class")
     if class.contains("green") { "o" } else if class.contains("red") { "x" } else { "?" }
   })
-
-  signs.chunks(tray.columns).map(row => row.join("")).join("-")
 }
 
 pub fn egg_at(cell: Cell) -> Text {
   ".egg[transform='translate({cell.column * 100} {cell.row * 100})']"
+}
+
+// What the row of trays says under one of them.
+pub fn record(tab: BrowserTab, tray: Tray) -> Text { tab.texts(css("#record-{tray.name}"))[0] }
+
+// Opens the page in a window of this size. A touch screen makes its text and buttons larger.
+pub fn open_sized(width: Int, height: Int, has_touch: Bool) -> BrowserTab {
+  tab = open_blank_tab()
+  if has_touch { tab.add_touch_screen() }
+  tab.resize(width, height)
+  tab.visit("/")
+  tab
 }
 
 // Opens the page, and waits for the search to end.

@@ -1,10 +1,9 @@
-import ./helpers { at, kit_of, random_card }
+import ./helpers { at, kit_of, random_card, spell }
 
 // Draws the tray, with o for an egg that can be left out and x for one that can't.
 fn outcome(kit: Kit) -> Text {
   packer = Packer(kit)
-  signs = kit.tray.eggs().map(egg => if packer.pack(egg) is none { "x" } else { "o" })
-  signs.chunks(kit.tray.columns).map(row => row.join("")).join("-")
+  spell(kit.tray, egg => if packer.pack(egg) is none { "x" } else { "o" })
 }
 
 test "one big lid can only be turned, so it frees just the eggs that mirror its gap" {

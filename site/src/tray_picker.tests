@@ -1,13 +1,12 @@
-import test_tabs { BrowserTab, TabStorageArea, css, open_tab, wait }
+import test_tabs { TabStorageArea, css, open_tab, wait }
 import ./card { Card }
 import ./helpers { at }
 import ./screen {
-  all_saved, cut, cut_winner, drawn_lids, drawn_verdicts, egg_at, open_searched, store_cut,
+  all_saved, board, cut, cut_winner, drawn_lids, drawn_verdicts, egg_at, first_cut, open_searched,
+  record, store_cut,
 }
 
 with test_tabs
-
-fn record(tab: BrowserTab) -> Text { tab.texts(css("#record-dozen"))[0] }
 
 test "each tray keeps its own cut, through a switch and a reload" {
   tab = open_searched()
@@ -16,18 +15,18 @@ test "each tray keeps its own cut, through a switch and a reload" {
   expect drawn_verdicts(tab, :square) == "????-????-????-????" and tab.is_disabled("Undo")
   cut(tab, [at(3, 0), at(3, 3)])
   tab.reload()
-  expect drawn_lids(tab, "#cutting-board", :square) == "....-....-....-AAAA"
+  expect drawn_lids(tab, board, :square) == "....-....-....-AAAA"
   tab.click("Dozen")
-  expect drawn_lids(tab, "#cutting-board", :dozen) == "AAAB-A.BB-ACCC"
+  expect drawn_lids(tab, board, :dozen) == "AAAB-A.BB-ACCC"
 }
 
 test "an undo and a redo are saved too" {
   (tab, other) = (open_tab("/"), open_tab("/"))
   tab.click("Clear")
   tab.click("Undo")
-  expect drawn_lids(other, "#cutting-board", :dozen) == "AABB-A.BB-ACCC"
+  expect drawn_lids(other, board, :dozen) == first_cut
   tab.click("Redo")
-  expect drawn_lids(other, "#cutting-board", :dozen) == "....-....-...."
+  expect drawn_lids(other, board, :dozen) == "....-....-...."
 }
 
 test "an egg that was chosen on a large tray isn't kept for a small one" {
@@ -41,12 +40,12 @@ test "an egg that was chosen on a large tray isn't kept for a small one" {
 
 test "a win is recorded, and a near miss isn't" {
   tab = open_searched()
-  expect record(tab) == "12 eggs"
+  expect record(tab, :dozen) == "12 eggs"
   cut_winner(tab)
-  expect drawn_lids(tab, "#cutting-board", :dozen) == "AAAA-A.BB-ABBB"
+  expect drawn_lids(tab, board, :dozen) == "AAAA-A.BB-ABBB"
   tab.click("Clear")
   tab.reload()
-  expect record(tab) == "Won with 2 lids" and tab.count(css(".trays .star")) == 1
+  expect record(tab, :dozen) == "Won with 2 lids" and tab.count(css(".trays .star")) == 1
 }
 
 test "a saved best counts only if it wins when it's searched again" {
@@ -62,14 +61,14 @@ test "a saved best counts only if it wins when it's searched again" {
   expect tab.count(css(".trays .star")) == 1 and tab.count(css(".trays .green")) == 1
   expect not tab.is_visible("Back to your best")
   cut_winner(tab)
-  expect record(tab) == "Won with 2 lids"
+  expect record(tab, :dozen) == "Won with 2 lids"
 }
 
 test "a tab follows what another tab cuts, and can't undo past it" {
   (first, second) = (open_tab("/"), open_tab("/"))
   cut(second, [at(0, 0)])
   first.click("Clear")
-  expect drawn_lids(second, "#cutting-board", :dozen) == "....-....-...."
+  expect drawn_lids(second, board, :dozen) == "....-....-...."
   expect second.is_disabled("Undo")
 }
 
@@ -77,7 +76,7 @@ test "cutting still works when nothing can be saved" {
   tab = open_tab("/")
   tab.set_storage_full(true)
   cut(tab, [at(0, 1), at(0, 2)])
-  expect drawn_lids(tab, "#cutting-board", :dozen) == "AAAB-A.BB-ACCC"
+  expect drawn_lids(tab, board, :dozen) == "AAAB-A.BB-ACCC"
 }
 
 test "each tray tells the player its own minimum" {
@@ -100,7 +99,7 @@ test "two tabs that search at the same time both keep their wins" {
   first.reload()
   second = open_tab("/")
   second.click("Square")
-  expect record(first) == "12 eggs"
+  expect record(first, :dozen) == "12 eggs"
   wait(1s)
   for tab in [first, second] {
     expect tab.texts(css("#record-dozen, #record-square")) == ["Won with 2 lids", "Won with 2 lids"]
@@ -115,10 +114,10 @@ test "what an earlier version saved is carried over, and left as it was" {
   tab.reload()
   cut(tab, [at(3, 0), at(3, 3)])
   tab.reload()
-  expect drawn_lids(tab, "#cutting-board", :square) == "AAAA-....-....-BBBB"
+  expect drawn_lids(tab, board, :square) == "AAAA-....-....-BBBB"
   tab.click("Dozen")
-  expect drawn_lids(tab, "#cutting-board", :dozen) == "AAA.-....-...."
-  expect record(tab) == "Won with 2 lids" and tab.stored(area, "one-egg-over") == earlier
+  expect drawn_lids(tab, board, :dozen) == "AAA.-....-...."
+  expect record(tab, :dozen) == "Won with 2 lids" and tab.stored(area, "one-egg-over") == earlier
 }
 
 test "opening a tray doesn't overwrite a cut that this tab hasn't heard of yet" {
@@ -126,7 +125,7 @@ test "opening a tray doesn't overwrite a cut that this tab hasn't heard of yet" 
   store_cut(tab, :square, "AAAA-....-....-....", is_heard: false)
   tab.click("Square")
   tab.reload()
-  expect drawn_lids(tab, "#cutting-board", :square) == "AAAA-....-....-...."
+  expect drawn_lids(tab, board, :square) == "AAAA-....-....-...."
 }
 
 test "opening any tray saves only which one is open, and shows its newest cut" {
@@ -137,7 +136,7 @@ test "opening any tray saves only which one is open, and shows its newest cut" {
     rest = all_saved(tab).filter(entry => entry.0 != "one-egg-over/open")
     tab.click(tray.title)
     expect all_saved(tab) == rest + [("one-egg-over/open", some("{tray.name}"))]
-    expect drawn_lids(tab, "#cutting-board", tray) == newest
+    expect drawn_lids(tab, board, tray) == newest
   }
 }
 
@@ -145,5 +144,5 @@ test "until a tray's cut is saved, one in an earlier version's tab is followed t
   tab = open_tab("/")
   tab.store(:local, "one-egg-over", `{"drafts":{"square":"AAAA-....-....-...."}}`)
   tab.click("Square")
-  expect drawn_lids(tab, "#cutting-board", :square) == "AAAA-....-....-...."
+  expect drawn_lids(tab, board, :square) == "AAAA-....-....-...."
 }

@@ -1,6 +1,6 @@
 import test_tabs { BrowserTab, css, wait }
 import ./helpers { at }
-import ./screen { cut, cut_winner, drawn_verdicts, open_searched, point }
+import ./screen { board, cut, cut_winner, drawn_verdicts, open_searched, point }
 
 with test_tabs
 
@@ -40,9 +40,9 @@ test "the colors go as soon as a stroke changes the lids, before it's let go" {
   tab = open_searched()
   cut_winner(tab)
   expect status(tab) == "All 12 eggs can be left out!" and tab.is_visible("Play or print it")
-  point(tab, "#cutting-board", at(2, 0))
+  point(tab, board, at(2, 0))
   tab.pointer_down()
-  point(tab, "#cutting-board", at(2, 1))
+  point(tab, board, at(2, 1))
   expect drawn_verdicts(tab, :dozen) == "????-????-????" and not tab.is_visible("Play or print it")
   expect tab.count(css("#packing-board .lid")) == 0
 }

@@ -1,13 +1,13 @@
 import random
-import test_tabs { BrowserTab, css, open_tab, role, wait }
+import test_tabs { BrowserTab, open_tab, role, wait }
 import ./helpers { at }
-import ./screen { all_saved, cut, cut_winner, drawn_lids, point, storage_key, store_cut }
+import ./screen {
+  all_saved, board, cut, cut_winner, drawn_lids, first_cut, point, record, storage_key, store_cut,
+}
 import ./tray { par_cut }
 
 with test_tabs
 
-const board = "#cutting-board"
-const first_cut = "AABB-A.BB-ACCC"
 const blank_square = "....-....-....-...."
 
 fn drawn(tab: BrowserTab, on_tray: Tray) -> Text { drawn_lids(tab, board, on_tray) }
@@ -190,8 +190,6 @@ test "two tabs on three trays agree with plain lists of cuts" {
 }
 
 const three_lids = "AABB-A.BB-CCCC"
-
-fn record(tab: BrowserTab, on_tray: Tray) -> Text { tab.texts(css("#record-{on_tray.name}"))[0] }
 
 test "a tap at any moment after a win stays in both tabs, and a win that was shown counts" {
   set_time_limit(2m)
