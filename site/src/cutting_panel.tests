@@ -1,7 +1,6 @@
 import test_tabs { BrowserTab, css, open_tab, wait }
 import ./helpers { at }
-import ./screen { all_saved, board, cut, drawn_lids, first_cut, point }
-import ./tray { Tray }
+import ./screen { board, cut, drawn_lids, first_cut, point }
 
 with test_tabs
 
@@ -101,59 +100,6 @@ test "a stroke is dropped if the screen is left while it's under way" {
   expect drawn(tab) == first_cut
   cut(tab, [at(0, 0)])
   expect drawn(tab) == ".DBB-A.BB-ACCC"
-}
-
-// It has three lids, like the winner that's one stroke from the first cut.
-const earlier_best = "AAAB-C.BB-CCCB"
-
-fn open_with_best() -> BrowserTab {
-  tab = open_tab("/")
-  tab.store(:unsent, "one-egg-over", `{"best_cuts":{"dozen":"` + earlier_best + `"}}`)
-  tab
-}
-
-test "a winning stroke that's taken back doesn't replace the best" {
-  tab = open_with_best()
-  point(tab, board, at(2, 1))
-  tab.pointer_down()
-  point(tab, board, at(2, 0))
-  wait(1s)
-  expect tab.is_visible("All 12 eggs can be left out!")
-  tab.press("escape")
-  tab.pointer_up()
-  tab.click("Back to your best")
-  expect drawn(tab) == earlier_best
-}
-
-test "no stroke saves anything until it's let go, however long it's held" {
-  set_time_limit(2m)
-  tab = open_with_best()
-  saved = all_saved(tab)
-  eggs = Tray.dozen.eggs()
-  for from in eggs {
-    for to in eggs.filter(egg => egg.touches(from)) {
-      point(tab, board, from)
-      tab.pointer_down()
-      point(tab, board, to)
-      wait(1s)
-      tab.press("escape")
-      tab.pointer_up()
-      expect all_saved(tab) == saved
-    }
-  }
-}
-
-test "a win that's found during a stroke is saved when that's let go" {
-  tab = open_tab("/")
-  point(tab, board, at(2, 1))
-  tab.pointer_down()
-  point(tab, board, at(2, 0))
-  wait(1s)
-  tab.pointer_up()
-  tab.click("Clear")
-  tab.reload()
-  tab.click("Back to your best")
-  expect drawn(tab) == "AABB-A.BB-CCCC"
 }
 
 test "on a phone that's scrolled to the end, the board stays under the finger" {

@@ -1,9 +1,10 @@
 import test_tabs { BrowserTab, css, open_tab, wait }
 import ./helpers { at }
 import ./screen {
-  all_saved, ask, board, cut, drawn_lids, drawn_verdicts, first_cut, flat_cut, open_on,
-  open_searched, point, record, said, shows_nothing,
+  ask, board, cut, drawn_lids, drawn_verdicts, first_cut, flat_cut, open_on, open_searched, point,
+  record, said, shows_nothing,
 }
+import ./stored { all_saved }
 
 with test_tabs
 

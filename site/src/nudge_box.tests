@@ -1,10 +1,10 @@
-import test_tabs { BrowserTab, TabStorageArea, css, open_tab, wait }
+import test_tabs { BrowserTab, css, open_tab, wait }
 import ./helpers { at, spell }
 import ./screen {
-  all_saved, ask, board, cut, drawn_lids, drawn_verdicts, first_cut, flat_cut, load_cut,
-  notebook_with, open_on, open_searched, open_sized, point, record, said, shows_nothing,
-  storage_key, store_cut,
+  ask, board, cut, drawn_lids, drawn_verdicts, first_cut, flat_cut, load_cut, open_on,
+  open_searched, open_sized, point, record, said, shows_nothing,
 }
+import ./stored { all_saved, store_cut }
 import ./tray { Tray }
 
 with test_tabs
@@ -251,17 +251,10 @@ test "a nudge that wins at par earns the star, even when nothing can be saved" {
   expect tab.count(css("#record-dozen .star")) == 1
 }
 
-// An earlier version's tab saves the whole notebook, in one area or the other.
 test "Do it gives way to a cut that this tab hasn't heard of yet" {
   tab = open_searched()
   ask(tab)
-  newer = "....-AAAA-...."
-  if each(none, some(TabStorageArea.unsent), some(TabStorageArea.local)) is some(area) {
-    tab.store(area, storage_key, notebook_with(:dozen, newer), is_heard: false)
-  } else {
-    store_cut(tab, :dozen, newer, is_heard: false)
-  }
-
+  store_cut(tab, :dozen, "....-AAAA-....", is_heard: false)
   tab.click("Do it")
   expect drawn_lids(tab, board, :dozen) == "....-AAAA-...."
   expect shows_nothing(tab) and tab.is_disabled("Undo")

@@ -1,8 +1,9 @@
 import test_tabs { BrowserTab, css, open_tab, wait }
 import ./helpers { at }
 import ./screen {
-  board, cut, cut_winner, drawn_cells, drawn_lids, egg_at, open_searched, open_sized, store_cut,
+  board, cut, cut_winner, drawn_cells, drawn_lids, egg_at, open_searched, open_sized,
 }
+import ./stored { store_cut }
 
 with test_tabs
 

@@ -3,9 +3,9 @@
 import test_tabs { BrowserTab, css, open_blank_tab, open_tab, wait }
 import ./grid { Cell }
 import ./helpers { at, spell }
+import ./stored { store_cut, store_open_tray }
 import ./tray { Tray }
 
-pub const storage_key = "one-egg-over"
 pub const board = "#cutting-board"
 
 // What the Dozen starts with. This copy is apart from notebook.stet's, so that it checks that one.
@@ -103,25 +103,10 @@ pub fn open_searched() -> BrowserTab {
   tab
 }
 
-// This is how earlier versions saved a cut.
-pub fn notebook_with(tray: Tray, spelling: Str) -> Text {
-  "\{\"open_tray\":\"{tray.name}\",\"drafts\":\{\"{tray.name}\":\"{spelling}\"}}"
-}
-
-// Saves a cut as another tab would.
-pub fn store_cut(tab: BrowserTab, tray: Tray, spelling: Str, is_heard: Bool = true) {
-  tab.store(:unsent, "{storage_key}/cut/{tray.name}", spelling, is_heard: is_heard)
-}
-
-// Each key that's saved, with its text.
-pub fn all_saved(tab: BrowserTab) -> List<(Text, Text?)> {
-  tab.stored_keys(:unsent).map(key => (key, tab.stored(:unsent, key)))
-}
-
 // Reloads the page on this cut, and waits for the search to end.
 pub fn load_cut(tab: BrowserTab, tray: Tray, spelling: Str) {
   store_cut(tab, tray, spelling)
-  tab.store(:unsent, "{storage_key}/open", tray.name)
+  store_open_tray(tab, tray.name)
   tab.reload()
   wait(1s)
 }
@@ -150,3 +135,18 @@ pub fn said(tab: BrowserTab) -> List<Text> { tab.texts(css("#nudge [role='status
 pub fn shows_nothing(tab: BrowserTab) -> Bool {
   said(tab).is_empty() and tab.count(css("#nudge button, .nudge-mark")) == 0
 }
+
+// Clears the Dozen, and then opens the Square and cuts its last row.
+pub fn change_two_trays(tab: BrowserTab) {
+  tab.click("Clear")
+  tab.click("Square")
+  expect has_no_history(tab)
+  cut(tab, [at(3, 0), at(3, 3)])
+}
+
+pub fn has_no_history(tab: BrowserTab) -> Bool {
+  tab.is_disabled("Undo") and tab.is_disabled("Redo")
+}
+
+// What the cutting board shows.
+pub fn drawn_cut(tab: BrowserTab, tray: Tray) -> Text { drawn_lids(tab, board, tray) }

@@ -1,0 +1,77 @@
+// Earlier versions saved everything as one JSON text, at first in :local and then in :unsent.
+import test_tabs { TabStorageArea, css, open_tab }
+import ./helpers { at }
+import ./screen { ask, cut, cut_winner, drawn_cut, open_searched, record, shows_nothing }
+import ./stored { Deed, saved_by }
+
+with test_tabs
+
+const whole_key = "one-egg-over"
+const areas = [TabStorageArea.local, :unsent]
+
+test "what an earlier version saved is carried over, and left as it was" {
+  earlier = `{"open_tray":"square","drafts":{"dozen":"AAA.-....-....","square":"AAAA-....-....-...."},"best_cuts":{"dozen":"AAAA-A.BB-ABBB"}}`
+  area = each(areas)
+  tab = open_tab("/")
+  tab.store(area, whole_key, earlier)
+  tab.reload()
+  cut(tab, [at(3, 0), at(3, 3)])
+  tab.reload()
+  expect drawn_cut(tab, :square) == "AAAA-....-....-BBBB"
+  tab.click("Dozen")
+  expect drawn_cut(tab, :dozen) == "AAA.-....-...."
+  expect record(tab, :dozen) == "Won with 2 lids" and tab.stored(area, whole_key) == earlier
+}
+
+test "an earlier version's best counts only if it wins when it's searched again" {
+  tab = open_tab("/")
+  tab.store(
+    each(areas),
+    whole_key,
+    `{"best_cuts":{"dozen":".AAA-AAAA-AAAA","square":"AAAA-A.BB-ABBB-ABBB","flat":"A.....-......-......-......-......"}}`,
+  )
+  if each(false, true) { tab.reload() }
+  expect tab.texts(css(".trays small"))
+    == ["12 eggs", "15 eggs", "Won with 2 lids", "20 eggs", "25 eggs", "30 eggs"]
+  cut_winner(tab)
+  expect record(tab, :dozen) == "Won with 2 lids"
+}
+
+test "until a tray's cut is saved, one in an earlier version's tab is followed too" {
+  tab = open_tab("/")
+  tab.store(
+    each(areas),
+    whole_key,
+    `{"drafts":{"dozen":"AAA.-....-....","square":"AAAA-....-....-...."}}`,
+  )
+  expect drawn_cut(tab, :dozen) == "AAA.-....-...."
+  tab.click("Square")
+  expect drawn_cut(tab, :square) == "AAAA-....-....-...."
+}
+
+test "Do it gives way to a cut in an earlier version's tab that this one hasn't heard of yet" {
+  tab = open_searched()
+  ask(tab)
+  newer = `{"open_tray":"dozen","drafts":{"dozen":"....-AAAA-...."}}`
+  tab.store(each(areas), whole_key, newer, is_heard: false)
+  tab.click("Do it")
+  expect drawn_cut(tab, :dozen) == "....-AAAA-...."
+  expect shows_nothing(tab) and tab.is_disabled("Undo")
+  tab.reload()
+  expect drawn_cut(tab, :dozen) == "....-AAAA-...."
+}
+
+// None of today's keys is there to begin with, so even a write of what's unchanged would show.
+test "a save copies nothing of an earlier version's to today's keys, but what it changes" {
+  tab = open_tab("/")
+  winners = `{"drafts":{"dozen":"AABB-A.BB-CCCC","square":"AAAA-A.BB-ABBB-ABBB"}}`
+  tab.store(each(areas), whole_key, winners)
+  deed = each(Deed.all)
+  expect saved_by(tab, deed).map(entry => "{entry.0} {entry.1 else ""}").join(", ") == match deed {
+    :find_win => "one-egg-over/best/dozen AABB-A.BB-CCCC"
+    :open_tray => "one-egg-over/open square"
+    :ask_for_hint => ""
+    :win_elsewhere => "one-egg-over/best/square AAAA-A.BB-ABBB-ABBB, one-egg-over/open square"
+    :cut_elsewhere => "one-egg-over/cut/square ....-....-....-...., one-egg-over/open square"
+  }
+}
