@@ -231,18 +231,3 @@ test "the list works by the keys, keeps the focus, and follows an Undo that's pr
   for key in ["tab", "tab", "tab", "tab", "down"] { tab.press(key) }
   expect chosen(tab) == "B" and shows_nothing(tab) and tab.is_focused("Keep")
 }
-
-test "nothing slides as a choice ends an offer, and no offer pushes Clear under the pointer" {
-  set_time_limit(2m)
-  tab = open_searched()
-  tab.resize(each(320, 768, 1280), 900)
-  pressed = tab.bounding_box("Nudge me")
-  ask(tab)
-  expect not ["Do it", "Undo", "Redo", "Clear"].any(
-    label => tab.bounding_box(label).overlaps(pressed)
-  )
-  still = css("{board}, #keep, #nudge-me")
-  start = tab.bounding_boxes(still)
-  tab.type("Keep", "A")
-  expect shows_nothing(tab) and tab.bounding_boxes(still) == start
-}

@@ -125,12 +125,29 @@ pub fn open_on(tray: Tray, spelling: Str) -> BrowserTab {
   tab
 }
 
+// What the page says of the first cut.
+pub const first_offer: List<Text> = [
+  "Nudge 1 of 21",
+  "Give row 1, column 3 to A. Then 12 of 12 eggs can be left out.",
+]
+
+pub const looking = "Looking for a nudge…"
+
 pub fn ask(tab: BrowserTab) {
   tab.click("Nudge me")
   wait(1s)
 }
 
 pub fn said(tab: BrowserTab) -> List<Text> { tab.texts(css("#nudge [role='status'] p")) }
+
+// Spells the marks on the board, with a dot for an egg that would be bare, and _ for no mark.
+pub fn drawn_marks(tab: BrowserTab, tray: Tray) -> Text {
+  spell(tray, egg => {
+    mark = "{board} .nudge-mark[transform='translate({egg.column * 100} {egg.row * 100})']"
+    if tab.count(css(mark)) == 0 { return "_" }
+    tab.texts(css("{mark} text")).join("") + ".".repeat(tab.count(css("{mark} .bare")))
+  })
+}
 
 pub fn shows_nothing(tab: BrowserTab) -> Bool {
   said(tab).is_empty() and tab.count(css("#nudge button, .nudge-mark")) == 0
