@@ -66,6 +66,21 @@ test "Escape takes back a stroke that's under way" {
   expect drawn(tab) == first_cut
 }
 
+test "an Undo during a stroke drops the stroke, and takes back the step before it" {
+  tab = open_tab("/")
+  cut(tab, [at(0, 1), at(0, 2)])
+  point(tab, board, at(2, 1))
+  tab.pointer_down()
+  point(tab, board, at(2, 0))
+  expect drawn(tab) == "AAAB-A.BB-CCCC"
+  tab.press("ctrl+z")
+  point(tab, board, at(1, 0))
+  tab.pointer_up()
+  expect drawn(tab) == first_cut and tab.is_disabled("Undo")
+  tab.click("Redo")
+  expect drawn(tab) == "AAAB-A.BB-ACCC" and tab.is_disabled("Redo")
+}
+
 test "a second finger is ignored, and an interrupted touch changes nothing" {
   tab = open_tab("/")
   tab.finger_down(css(board), 100.0, 0.0)

@@ -1,8 +1,10 @@
 // Earlier versions saved everything as one JSON text, at first in :local and then in :unsent.
 import test_tabs { TabStorageArea, css, open_tab }
 import ./helpers { at }
-import ./screen { ask, cut, cut_winner, drawn_cut, open_searched, record, shows_nothing }
-import ./stored { Deed, saved_by }
+import ./screen {
+  ask, cut, cut_winner, drawn_cut, open_searched, open_title, record, shows_nothing,
+}
+import ./stored { Deed, saved_by, store_cut }
 
 with test_tabs
 
@@ -21,6 +23,27 @@ test "what an earlier version saved is carried over, and left as it was" {
   tab.click("Dozen")
   expect drawn_cut(tab, :dozen) == "AAA.-....-...."
   expect record(tab, :dozen) == "Won with 2 lids" and tab.stored(area, whole_key) == earlier
+}
+
+test "a save in :unsent hides all of one in :local, and today's keys hide just their own part" {
+  tab = open_tab("/")
+  tab.store(
+    :local,
+    whole_key,
+    `{"open_tray":"fifteen","drafts":{"fifteen":"AAA..-.....-.....","square":"AAAA-....-....-...."}}`,
+  )
+  tab.store(
+    :unsent,
+    whole_key,
+    `{"open_tray":"square","drafts":{"square":"....-AAAA-....-....","dozen":"AAA.-....-...."}}`,
+  )
+  store_cut(tab, :dozen, "....-....-AAAA")
+  tab.reload()
+  expect open_title(tab) == "Square" and drawn_cut(tab, :square) == "....-AAAA-....-...."
+  tab.click("Dozen")
+  expect drawn_cut(tab, :dozen) == "....-....-AAAA"
+  tab.click("Fifteen")
+  expect drawn_cut(tab, :fifteen) == ".....-.....-....."
 }
 
 test "an earlier version's best counts only if it wins when it's searched again" {

@@ -1,18 +1,14 @@
 import test_tabs { BrowserTab, css, open_tab, wait }
 import ./helpers { at }
 import ./screen {
-  ask, board, cut, drawn_lids, drawn_verdicts, first_cut, flat_cut, open_on, open_searched, point,
-  record, said, shows_nothing,
+  ask, board, chosen, cut, drawn_lids, drawn_verdicts, first_cut, flat_cut, open_on, open_searched,
+  point, record, said, shows_nothing,
 }
 import ./stored { all_saved }
 
 with test_tabs
 
 fn choices(tab: BrowserTab) -> List<Text> { tab.texts(css("#keep option")) }
-
-fn chosen(tab: BrowserTab) -> Text {
-  tab.texts(css("#keep option[value='{tab.value("Keep")}']"))[0]
-}
 
 test "the list has the board's letters in order, and starts at No lid" {
   set_time_limit(2m)

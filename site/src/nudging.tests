@@ -1,9 +1,9 @@
 // When a look, an offer or a message ends. keep_list.tests has how long the choice of lid lasts.
-import test_tabs { open_tab, wait }
+import test_tabs { css, open_tab, wait }
 import ./helpers { at }
 import ./screen {
-  ask, board, cut, drawn_lids, drawn_marks, first_cut, first_offer, flat_cut, looking, open_on,
-  open_searched, point, said, shows_nothing,
+  ask, board, chosen, cut, drawn_cut, drawn_lids, drawn_marks, egg_at, first_cut, first_offer,
+  flat_cut, looking, open_on, open_searched, open_sized, point, said, shows_nothing,
 }
 import ./stored { store_cut }
 
@@ -69,6 +69,21 @@ test "an offer outlasts a stroke that changes nothing" {
   ask(tab)
   cut(tab, [at(0, 0), at(0, 1)])
   expect said(tab) == first_offer
+}
+
+test "an offer and the kept lid outlast a hint, pointing at an egg, and turning the phone" {
+  set_time_limit(2m)
+  tab = open_sized(375, 667, true)
+  wait(1s)
+  tab.type("Keep", "A")
+  ask(tab)
+  for label in ["Another", "Show a winning lid"] { tab.tap(label) }
+  tab.tap(css("#verdict-board {egg_at(at(1, 0))}"))
+  expect tab.is_visible("No way to pack")
+  tab.resize(667, 375)
+  expect said(tab)[0] == "Nudge 2 of 7" and chosen(tab) == "A"
+  tab.tap("Do it")
+  expect drawn_cut(tab, :dozen) == "AA.B-ACBB-ACCC" and tab.count(css(".hints .lid")) == 1
 }
 
 test "another tab ends an offer by changing its tray, and by no other" {

@@ -42,6 +42,19 @@ test "hints come one lid at a time, and don't follow to another tray" {
   expect tab.count(css(".hints .lid")) == 0
 }
 
+test "a screen reader names each hint that shows, the smallest first, and no other" {
+  tab = open_tab("/")
+  tab.click("Score")
+  names: List<Text> = ["Lid B, over 5 eggs", "Lid A, over 6 eggs", "Lid C, over 8 eggs"]
+  for i, label in ["Show a winning lid", "Show another", "Show another"] {
+    expect tab.count(css(".hints [aria-hidden='true']")) == 3 - i
+    tab.click(label)
+    expect tab.count(css(".hints [role='img']")) == i + 1
+  }
+
+  expect [1, 2, 3].map(place => tab.name_of(css(".hints > :nth-child({place})"))) == names
+}
+
 const hint_labels = ["Show a winning lid", "Show another", "Hide hints"]
 
 // Goes round the hints at the end of the page, where any change of height would move the button.

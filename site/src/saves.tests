@@ -4,9 +4,9 @@ import ./card { Card }
 import ./helpers { at }
 import ./screen {
   board, change_two_trays, cut, cut_winner, drawn_cut, drawn_verdicts, first_cut, open_searched,
-  point, record,
+  open_title, point, record,
 }
-import ./stored { Deed, all_saved, open_key, saved_by, store_best, store_cut }
+import ./stored { Deed, all_saved, open_key, saved_by, store_best, store_cut, store_open_tray }
 import ./tray { Tray }
 
 with test_tabs
@@ -47,6 +47,20 @@ test "a saved best counts only if it wins when it's searched again" {
   expect not tab.is_visible("Back to your best")
   cut_winner(tab)
   expect record(tab, :dozen) == "Won with 2 lids"
+}
+
+test "an entry that can't be used is passed over, with no warning, and the rest still count" {
+  tab = open_tab("/")
+  store_open_tray(tab, "gross")
+  store_cut(tab, :dozen, "AA")
+  store_best(tab, :dozen, "AABB-A.BB-ACCC")
+  store_best(tab, :square, square_winner)
+  tab.reload()
+  expect open_title(tab) == "Dozen" and drawn_cut(tab, :dozen) == "....-....-...."
+  expect record(tab, :dozen) == "12 eggs" and not tab.is_visible("Back to your best")
+  expect record(tab, :square) == "Won with 2 lids"
+  expect tab.count(css(".star")) == 1 and tab.count(css("#record-square .star")) == 1
+  expect tab.count(role(:alert)) == 0
 }
 
 test "opening a tray doesn't overwrite a cut that this tab hasn't heard of yet" {
@@ -122,6 +136,18 @@ test "a win that's found during a stroke is saved when that's let go" {
   expect drawn_cut(tab, :dozen) == "AABB-A.BB-CCCC"
 }
 
+test "a win that's left before its search ends is recorded when its tray is next opened" {
+  tab = open_tab("/")
+  cut(tab, [at(2, 1), at(2, 0)])
+  tab.click("Square")
+  tab.reload()
+  wait(1s)
+  expect open_title(tab) == "Square" and record(tab, :dozen) == "12 eggs"
+  tab.click("Dozen")
+  wait(1s)
+  expect record(tab, :dozen) == "Won with 3 lids"
+}
+
 test "cutting still works when nothing can be saved" {
   tab = open_tab("/")
   tab.set_storage_full(true)
@@ -159,6 +185,20 @@ test "a failed save is reported until the next one, which saves every tray's cut
   expect drawn_cut(tab, :dozen) == "....-....-...."
   tab.click("Square")
   expect drawn_cut(tab, :square) == "....-....-....-AAAA"
+}
+
+test "a warning that's dismissed stays away until a save has worked and another fails" {
+  tab = open_tab("/")
+  tab.set_storage_full(true)
+  for label in ["Clear", "Dismiss", "Undo"] { tab.click(label) }
+  expect tab.count(role(:alert)) == 0
+  tab.set_storage_full(false)
+  tab.click("Redo")
+  tab.set_storage_full(true)
+  tab.click("Undo")
+  expect tab.count(role(:alert)) == 1 and drawn_cut(tab, :dozen) == first_cut
+  tab.reload()
+  expect drawn_cut(tab, :dozen) == "....-....-...."
 }
 
 test "two tabs that search at the same time both keep their wins" {

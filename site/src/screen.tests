@@ -84,6 +84,9 @@ pub fn egg_at(cell: Cell) -> Text {
   ".egg[transform='translate({cell.column * 100} {cell.row * 100})']"
 }
 
+// The name of the tray that's open.
+pub fn open_title(tab: BrowserTab) -> Text { tab.name_of(css(".trays [aria-pressed='true']")) }
+
 // What the row of trays says under one of them.
 pub fn record(tab: BrowserTab, tray: Tray) -> Text { tab.texts(css("#record-{tray.name}"))[0] }
 
@@ -132,6 +135,11 @@ pub const first_offer: List<Text> = [
 ]
 
 pub const looking = "Looking for a nudge…"
+
+// What "Keep" shows.
+pub fn chosen(tab: BrowserTab) -> Text {
+  tab.texts(css("#keep option[value='{tab.value("Keep")}']"))[0]
+}
 
 pub fn ask(tab: BrowserTab) {
   tab.click("Nudge me")
