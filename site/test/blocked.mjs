@@ -1,8 +1,8 @@
 #!/usr/bin/env node
 // The page waits for its storage as it opens, and still has to work if that never comes.
 import assert from "node:assert/strict";
-import { withTab } from "./chromium.mjs";
-import { drawnCut, findPictures } from "./pictures.mjs";
+import { drawnCut, findPictures } from "./support/pictures.mjs";
+import { withTab } from "./support/session.mjs";
 
 function refuse(...names) {
   for (const name of names) {

@@ -1,8 +1,8 @@
 #!/usr/bin/env node
 // The eggs are painted the colors that their verdicts call for, in the light and in the dark.
 import assert from "node:assert/strict";
-import { withTab } from "./chromium.mjs";
-import { colorName, findPictures } from "./pictures.mjs";
+import { colorName, findPictures } from "./support/pictures.mjs";
+import { withTab } from "./support/session.mjs";
 
 // Each entry's swatch is at the start of its line.
 async function legend(tab) {

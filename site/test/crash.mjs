@@ -3,8 +3,8 @@
 // the page opens.
 import assert from "node:assert/strict";
 import { setTimeout as sleep } from "node:timers/promises";
-import { withTab } from "./chromium.mjs";
-import { drawnCut, findPictures } from "./pictures.mjs";
+import { drawnCut, findPictures } from "./support/pictures.mjs";
+import { withTab } from "./support/session.mjs";
 
 // A save reaches the disk well within this, and Chromium's own delay for localStorage is longer.
 const savingMs = 3000;

@@ -2,7 +2,7 @@
 // A board that's partly off the screen stays under the finger. A page test's finger would first
 // scroll all of it into view.
 import assert from "node:assert/strict";
-import { withTab } from "./chromium.mjs";
+import { withTab } from "./support/session.mjs";
 
 await withTab(async tab => {
   await tab.resize(412, 915);

@@ -3,8 +3,8 @@
 // button if it moved.
 import assert from "node:assert/strict";
 import { setTimeout as sleep } from "node:timers/promises";
-import { withTab } from "./chromium.mjs";
-import { drawnCut, findPictures } from "./pictures.mjs";
+import { drawnCut, findPictures } from "./support/pictures.mjs";
+import { withTab } from "./support/session.mjs";
 
 // For half a second, Stet drops a second tap that lands on another control.
 const betweenTapsMs = 600;

@@ -1,8 +1,8 @@
 #!/usr/bin/env node
 // On the screen, each lid is painted over just the eggs that it covers, however it's turned.
 import assert from "node:assert/strict";
-import { withTab } from "./chromium.mjs";
-import { assertPacking, findPictures } from "./pictures.mjs";
+import { assertPacking, findPictures } from "./support/pictures.mjs";
+import { withTab } from "./support/session.mjs";
 
 // None of these lids is its own mirror image, so one that's drawn flipped shows.
 const winner = "ECCCCC-ECCDDD-E.ABBD-EAABBD-EAAABD";

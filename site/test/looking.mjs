@@ -2,7 +2,7 @@
 // A look for a nudge is quick and leaves the page free, which a page test's clock can't show.
 import assert from "node:assert/strict";
 import { setTimeout as sleep } from "node:timers/promises";
-import { withTab } from "./chromium.mjs";
+import { withTab } from "./support/session.mjs";
 
 // Of 1,600 random cuts of five lids, this took the most steps. A separate program counted its nudges.
 const slowest = "AAAAEE-DDCA.E-DCCCCE-DDCBBE-DBBBBE";

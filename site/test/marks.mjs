@@ -1,8 +1,8 @@
 #!/usr/bin/env node
 // A nudge's marks are painted on the eggs that it names, on any color of lid, and hide no letter.
 import assert from "node:assert/strict";
-import { withTab } from "./chromium.mjs";
-import { findPictures } from "./pictures.mjs";
+import { findPictures } from "./support/pictures.mjs";
+import { withTab } from "./support/session.mjs";
 
 const isInk = color => Math.max(...color) < 80;
 const isWhite = color => Math.min(...color) >= 240;

@@ -1,8 +1,8 @@
 #!/usr/bin/env node
 // Printing gives today's sheet, which has lids that fit its tray and answers that are true.
 import assert from "node:assert/strict";
-import { withTab } from "./chromium.mjs";
-import { assertPacking, findPictures, shapeOf } from "./pictures.mjs";
+import { assertPacking, findPictures, shapeOf } from "./support/pictures.mjs";
+import { withTab } from "./support/session.mjs";
 
 // The largest tray, with the most lids that it can have.
 const winner = "ECCCCC-ECCDDD-E.ABBD-EAABBD-EAAABD";

@@ -1,7 +1,7 @@
 #!/usr/bin/env node
 // The puzzle's table keeps still under the words above it. A page test can't change the font size.
 import assert from "node:assert/strict";
-import { withTab } from "./chromium.mjs";
+import { withTab } from "./support/session.mjs";
 
 const message = tab => tab.run(() => document.querySelector("#play-status").innerText.trim());
 

@@ -1,8 +1,8 @@
 #!/usr/bin/env node
 // A device that sleeps overnight wakes on another date, with none of the page's timers having run.
 import assert from "node:assert/strict";
-import { withTab } from "./chromium.mjs";
-import { findPictures } from "./pictures.mjs";
+import { findPictures } from "./support/pictures.mjs";
+import { withTab } from "./support/session.mjs";
 
 async function shown(tab) {
   const [table] = await findPictures(tab, "#play-table");

@@ -2,8 +2,8 @@
 // A window that nobody touches may find a win and save it just as the player taps in another.
 import assert from "node:assert/strict";
 import { setTimeout as sleep } from "node:timers/promises";
-import { withTab } from "./chromium.mjs";
-import { drawnCut, findPictures } from "./pictures.mjs";
+import { drawnCut, findPictures } from "./support/pictures.mjs";
+import { withTab } from "./support/session.mjs";
 
 const stallMs = 1000;
 
