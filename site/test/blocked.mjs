@@ -1,7 +1,7 @@
 #!/usr/bin/env node
 // The page waits for its storage as it opens, and still has to work if that never comes.
 import assert from "node:assert/strict";
-import { drawnCut, findPictures } from "./support/pictures.mjs";
+import { drawnCut, findBoard } from "./support/pictures.mjs";
 import { withTab } from "./support/session.mjs";
 
 function refuse(...names) {
@@ -17,7 +17,7 @@ await withTab(async (_, { openWindow }) => {
     const tab = await openWindow();
     await tab.runAsPagesOpen(...fault);
     await tab.visit("/");
-    const [board] = await findPictures(tab, "#cutting-board");
+    const board = await findBoard(tab);
     await tab.drag(board.point(2, 1), board.point(2, 0));
     await tab.waitForText("Won with 3 lids");
     assert.equal(await drawnCut(tab), "AABB-A.BB-CCCC");

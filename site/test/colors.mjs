@@ -1,7 +1,7 @@
 #!/usr/bin/env node
 // The eggs are painted the colors that their verdicts call for, in the light and in the dark.
 import assert from "node:assert/strict";
-import { colorName, findPictures } from "./support/pictures.mjs";
+import { colorName, findPicture, findPictures, findTable } from "./support/pictures.mjs";
 import { withTab } from "./support/session.mjs";
 
 // Each entry's swatch is at the start of its line.
@@ -32,7 +32,7 @@ await withTab(async tab => {
 
     await tab.click("Clear");
     await tab.waitForText("Every egg is undecided");
-    [board] = await findPictures(tab, "#verdict-board");
+    board = await findPicture(tab, "#verdict-board");
     assert.equal(board.verdicts(), "????-????-????");
     await tab.click("Undo");
     await tab.waitForText("10 of 12 eggs can be left out");
@@ -40,12 +40,12 @@ await withTab(async tab => {
     // In a puzzle the day's egg stands out, but it isn't green until the lids are round it.
     await tab.visit("/?lids=AAAA-A.BB-ABBB&tray=dozen");
     await tab.waitForText("Cover every egg but the starred one.");
-    let [table] = await findPictures(tab, "#play-table");
+    let table = await findTable(tab);
     assert.doesNotMatch(table.shell(2, 2), /green|red|pale/);
     assert.equal(table.verdicts().match(/\?/g).length, 11);
     await tab.click("Show me how");
     await tab.waitForText("Packed, with just the right egg over!");
-    [table] = await findPictures(tab, "#play-table");
+    table = await findTable(tab);
     assert.equal(table.shell(2, 2), "green");
   }
 });

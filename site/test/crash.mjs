@@ -3,8 +3,9 @@
 // the page opens.
 import assert from "node:assert/strict";
 import { setTimeout as sleep } from "node:timers/promises";
-import { drawnCut, findPictures } from "./support/pictures.mjs";
+import { drawnCut, findBoard } from "./support/pictures.mjs";
 import { withTab } from "./support/session.mjs";
+import { middleOf } from "./support/tab.mjs";
 
 // A save reaches the disk well within this, and Chromium's own delay for localStorage is longer.
 const savingMs = 3000;
@@ -28,7 +29,7 @@ function slowDisk(ms) {
 
 async function cut(tab, tray, from, to) {
   await tab.click(tray);
-  const [board] = await findPictures(tab, "#cutting-board");
+  const board = await findBoard(tab);
   await tab.drag(board.point(...from), board.point(...to));
 
   // On a busy machine the page may have opened before it could save, and then it says so.
@@ -37,8 +38,7 @@ async function cut(tab, tray, from, to) {
 
 // Returns the name of the tray that was tapped.
 async function tapCorner(tab) {
-  const { x, y, width, height } = await tab.boxOf("#cutting-board .cup");
-  await tab.clickAt(x + width / 2, y + height / 2);
+  await tab.clickAt(...middleOf(await tab.boxOf("#cutting-board .cup")));
   return tab.run(() => document.querySelector(".trays [aria-pressed=true]").ariaLabel);
 }
 

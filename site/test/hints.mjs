@@ -3,15 +3,16 @@
 // button if it moved.
 import assert from "node:assert/strict";
 import { setTimeout as sleep } from "node:timers/promises";
-import { drawnCut, findPictures } from "./support/pictures.mjs";
+import { drawnCut, findBoard } from "./support/pictures.mjs";
 import { withTab } from "./support/session.mjs";
 
 // For half a second, Stet drops a second tap that lands on another control.
 const betweenTapsMs = 600;
 
-async function findBoard(tab) {
+async function swipeOnBoard(tab, from, to) {
   await tab.scrollTo("#cutting-board");
-  return (await findPictures(tab, "#cutting-board"))[0];
+  const board = await findBoard(tab);
+  await tab.swipe(board.point(...from), board.point(...to));
 }
 
 async function expectCut(tab, cut) { assert.equal(await drawnCut(tab), cut); }
@@ -31,11 +32,9 @@ await withTab(async tab => {
   await tab.useTouchScreen();
   await tab.resize(375, 667);
   await tab.visit("/");
-  let board = await findBoard(tab);
-  await tab.swipe(board.point(2, 1), board.point(2, 0));
+  await swipeOnBoard(tab, [2, 1], [2, 0]);
   await tab.waitForText("Always one egg over!");
-  board = await findBoard(tab);
-  await tab.swipe(board.point(0, 2), board.point(0, 1));
+  await swipeOnBoard(tab, [0, 2], [0, 1]);
   await tab.waitForText("Piece A is too small");
 
   // On the desk, the taps are on the bulb.

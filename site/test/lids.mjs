@@ -1,14 +1,14 @@
 #!/usr/bin/env node
 // On the screen, each lid is painted over just the eggs that it covers, however it's turned.
 import assert from "node:assert/strict";
-import { assertPacking, findPictures } from "./support/pictures.mjs";
+import { assertPacking, findPicture, findPictures } from "./support/pictures.mjs";
 import { withTab } from "./support/session.mjs";
 
 // None of these lids is its own mirror image, so one that's drawn flipped shows.
 const winner = "ECCCCC-ECCDDD-E.ABBD-EAABBD-EAAABD";
 const withHole = "AAAA-A.AB-AAAB-BBBB";
 
-async function painted(tab, selector) { return (await findPictures(tab, selector))[0].painted(); }
+async function painted(tab, selector) { return (await findPicture(tab, selector)).painted(); }
 
 // This is where earlier versions saved, which the page reads until it has saved something itself.
 async function openDraft(tab, tray, spelling) {

@@ -1,13 +1,11 @@
 #!/usr/bin/env node
 // A nudge's marks are painted on the eggs that it names, on any color of lid, and hide no letter.
 import assert from "node:assert/strict";
-import { findPictures } from "./support/pictures.mjs";
+import { findBoard } from "./support/pictures.mjs";
 import { withTab } from "./support/session.mjs";
 
 const isInk = color => Math.max(...color) < 80;
 const isWhite = color => Math.min(...color) >= 240;
-
-async function findBoard(tab) { return (await findPictures(tab, "#cutting-board"))[0]; }
 
 // The eggs that the offer's sentences name, each with its new letter or a dot.
 async function namedEggs(tab) {

@@ -3,6 +3,7 @@
 import assert from "node:assert/strict";
 import { assertPacking, findPictures, shapeOf } from "./support/pictures.mjs";
 import { withTab } from "./support/session.mjs";
+import { middleOf } from "./support/tab.mjs";
 
 // The largest tray, with the most lids that it can have.
 const winner = "ECCCCC-ECCDDD-E.ABBD-EAABBD-EAAABD";
@@ -49,8 +50,9 @@ await withTab(async tab => {
     day => ({ number: Number(day.textContent), ...day.getBoundingClientRect().toJSON() }),
   ));
   assert.deepEqual([days.length, answers.length], [30, 30]);
-  for (const { number, x, y, width, height } of days) {
-    const [row, column] = [y + height / 2 - tray.y, x + width / 2 - tray.x].map(offset => Math.round(offset / tray.scale / 100));
+  for (const { number, ...box } of days) {
+    const [x, y] = middleOf(box);
+    const [row, column] = [y - tray.y, x - tray.x].map(offset => Math.round(offset / tray.scale / 100));
     assertPacking(answers[number - 1].painted(), winner, row, column);
   }
 

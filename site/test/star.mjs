@@ -1,10 +1,8 @@
 #!/usr/bin/env node
 // The player can always see which egg is wanted, and its star isn't in a lid's way.
 import assert from "node:assert/strict";
-import { findPictures } from "./support/pictures.mjs";
+import { findTable } from "./support/pictures.mjs";
 import { withTab } from "./support/session.mjs";
-
-async function findTable(tab) { return (await findPictures(tab, "#play-table"))[0]; }
 
 async function openPacked(tab, tray, lids) {
   await tab.visit(`/?lids=${lids}&tray=${tray}`);

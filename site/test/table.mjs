@@ -2,6 +2,7 @@
 // The puzzle's table keeps still under the words above it. A page test can't change the font size.
 import assert from "node:assert/strict";
 import { withTab } from "./support/session.mjs";
+import { middleOf } from "./support/tab.mjs";
 
 const message = tab => tab.run(() => document.querySelector("#play-status").innerText.trim());
 
@@ -12,11 +13,13 @@ async function openPuzzle(tab, fontSize, width) {
   await tab.scrollTo("#play-table", "end");
 }
 
+// The middle of a lid's first bump.
+async function gripOn(tab, letter) { return middleOf(await tab.boxOf(`#play-table [data-letter=${letter}] circle`)); }
+
 // Drags lid A straight up until it just reaches the tray, and then a pixel from side to side.
 async function dragToTray(tab) {
   const [start, first] = [await tab.boxOf("#play-table"), await message(tab)];
-  const bump = await tab.boxOf("#play-table [data-letter=A] circle");
-  let [x, y] = [bump.x + bump.width / 2, bump.y + bump.height / 2];
+  let [x, y] = await gripOn(tab, "A");
   const moveTo = async point => {
     await tab.touch("touchMove", point);
     assert.deepEqual(await tab.boxOf("#play-table"), start);
@@ -52,29 +55,22 @@ async function press(tab, label) {
   await tab.click(label);
 }
 
-async function dragLidOnto(tab, lid, other) {
+async function overlapTwoLids(tab) {
+  await press(tab, "Show me how");
+
+  // A lid can't be gripped while it's still sliding into place.
+  await tab.waitUntilStill();
   await tab.scrollTo("#play-table");
-  const middles = [];
-  for (const letter of [lid, other]) {
-    const { x, y, width, height } = await tab.boxOf(`#play-table [data-letter=${letter}] circle`);
-    middles.push([x + width / 2, y + height / 2]);
-  }
-
-  await tab.drag(...middles);
+  await tab.drag(await gripOn(tab, "A"), await gripOn(tab, "B"));
 }
 
-// Midnight may come in the middle of a drag.
-async function passMidnight(tab) {
-  await tab.skipDay();
-  await tab.run(() => document.dispatchEvent(new Event("visibilitychange", { bubbles: true })));
-}
-
+// Each has the words that it brings up. The date counts too, since midnight may come during a drag.
 const changes = [
   ["still to cover", tab => tab.scrollTo("#play-table").then(() => dragToTray(tab))],
   ["Packed", tab => press(tab, "Show me how")],
-  ["The egg for Mar 1", passMidnight],
+  ["The egg for Mar 1", tab => tab.wakeNextDay()],
   ["has to stay bare", tab => press(tab, "Day after")],
-  ["Some lids overlap", tab => press(tab, "Show me how").then(() => tab.screenshot()).then(() => dragLidOnto(tab, "A", "B"))],
+  ["Some lids overlap", overlapTwoLids],
 ];
 
 await withTab(async tab => {

@@ -2,7 +2,7 @@
 // A window that nobody touches may find a win and save it just as the player taps in another.
 import assert from "node:assert/strict";
 import { setTimeout as sleep } from "node:timers/promises";
-import { drawnCut, findPictures } from "./support/pictures.mjs";
+import { drawnCut, findBoard } from "./support/pictures.mjs";
 import { withTab } from "./support/session.mjs";
 
 const stallMs = 1000;
@@ -24,7 +24,7 @@ await withTab(async (first, { openWindow }) => {
   await idle.visit("/");
   await idle.run(stallNextWrite, stallMs);
 
-  const [board] = await findPictures(first, "#cutting-board");
+  const board = await findBoard(first);
   await first.drag(board.point(2, 1), board.point(2, 0));
   await first.mouse("mousePressed", board.point(0, 0));
   await first.waitForText("Always one egg over!");

@@ -25,6 +25,12 @@ export async function findPictures(tab, selector) {
   return found.map(place => new Picture(place, colorAt));
 }
 
+export async function findPicture(tab, selector) { return (await findPictures(tab, selector))[0]; }
+
+export function findBoard(tab) { return findPicture(tab, "#cutting-board"); }
+
+export function findTable(tab) { return findPicture(tab, "#play-table"); }
+
 // Spells the cut from where each lid's bumps lie, since a scrap's pixels don't have its color.
 export function drawnCut(tab) {
   return tab.run(() => {

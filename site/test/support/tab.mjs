@@ -5,6 +5,9 @@ import { decodePng } from "./png.mjs";
 export const patienceMs = 60_000;
 const pixelRatio = 2;
 
+// The point in the middle of a box, as [x, y].
+export function middleOf({ x, y, width, height }) { return [x + width / 2, y + height / 2]; }
+
 export class Tab {
   constructor(send, port) {
     this.send = send;
@@ -40,6 +43,12 @@ export class Tab {
       const now = Date.now;
       Date.now = () => now() + 24 * 60 * 60 * 1000;
     });
+  }
+
+  // The page comes back into view a day later, as it does on a device that has slept overnight.
+  async wakeNextDay() {
+    await this.skipDay();
+    await this.run(() => document.dispatchEvent(new Event("visibilitychange", { bubbles: true })));
   }
 
   setMedia(media, scheme) {
@@ -87,10 +96,7 @@ export class Tab {
 
   clickAt(x, y) { return this.drag([x, y], [x, y]); }
 
-  async click(label) {
-    const box = await this.boxOfControl(label);
-    await this.clickAt(box.x + box.width / 2, box.y + box.height / 2);
-  }
+  async click(label) { await this.clickAt(...middleOf(await this.boxOfControl(label))); }
 
   // The type is touchStart or touchMove, or else touchEnd, which takes no point.
   touch(type, ...points) {
@@ -126,12 +132,16 @@ export class Tab {
     return this.run((selector, block) => document.querySelector(selector).scrollIntoView({ block }), selector, block);
   }
 
-  // Waits for everything to stop moving, and returns a function from a point to its [r, g, b].
-  async screenshot() {
-    await this.run(async () => {
+  waitUntilStill() {
+    return this.run(async () => {
       do await new Promise(requestAnimationFrame);
       while (document.getAnimations().some(animation => animation.playState === "running"));
     });
+  }
+
+  // Returns a function from a point to its [r, g, b], once everything has stopped moving.
+  async screenshot() {
+    await this.waitUntilStill();
     const { data } = await this.send("Page.captureScreenshot", { optimizeForSpeed: true });
     const pixelAt = decodePng(Buffer.from(data, "base64"));
     return (x, y) => pixelAt(Math.floor(x * pixelRatio), Math.floor(y * pixelRatio));
