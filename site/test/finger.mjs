@@ -2,11 +2,12 @@
 // A board that's partly off the screen stays under the finger. A page test's finger would first
 // scroll all of it into view.
 import assert from "node:assert/strict";
+import { openCut } from "./support/saves.mjs";
 import { withTab } from "./support/session.mjs";
 
 await withTab(async tab => {
   await tab.resize(412, 915);
-  await tab.openCut("dozen", "AABB-A.BB-ACCC");
+  await openCut(tab, "dozen", "AABB-A.BB-ACCC");
   await tab.run(() => scrollBy(0, 2000));
   const place = () => tab.boxOf("#cutting-board");
 

@@ -2,6 +2,7 @@
 // On the screen, each lid is painted over just the eggs that it covers, however it's turned.
 import assert from "node:assert/strict";
 import { assertPacking, findPicture, findPictures } from "./support/pictures.mjs";
+import { openCut } from "./support/saves.mjs";
 import { withTab } from "./support/session.mjs";
 
 // None of these lids is its own mirror image, so one that's drawn flipped shows.
@@ -10,19 +11,11 @@ const withHole = "AAAA-A.AB-AAAB-BBBB";
 
 async function painted(tab, selector) { return (await findPicture(tab, selector)).painted(); }
 
-// This is where earlier versions saved, which the page reads until it has saved something itself.
-async function openDraft(tab, tray, spelling) {
-  await tab.visit("/");
-  const saved = JSON.stringify({ open_tray: tray, drafts: { [tray]: spelling } });
-  await tab.run(saved => localStorage.setItem("one-egg-over", saved), saved);
-  await tab.visit("/");
-}
-
 await withTab(async tab => {
-  await openDraft(tab, "square", withHole);
+  await openCut(tab, "square", withHole);
   assert.equal(await painted(tab, "#cutting-board"), withHole);
 
-  await openDraft(tab, "flat", winner);
+  await openCut(tab, "flat", winner);
   await tab.waitForText("All 30 eggs can be left out!");
   const [cutting, eggs] = await findPictures(tab, "#cutting-board, #verdict-board");
   assert.equal(cutting.painted(), winner);

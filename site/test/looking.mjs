@@ -2,6 +2,7 @@
 // A look for a nudge is quick and leaves the page free, which a page test's clock can't show.
 import assert from "node:assert/strict";
 import { setTimeout as sleep } from "node:timers/promises";
+import { openCut } from "./support/saves.mjs";
 import { withTab } from "./support/session.mjs";
 
 // Of 1,600 random cuts of five lids, this took the most steps. A separate program counted its nudges.
@@ -25,7 +26,7 @@ function timeLook(tab) {
 }
 
 async function checkALookThatCannotStart(tab) {
-  await tab.openCut("dozen", "AABB-A.BB-ACCC");
+  await openCut(tab, "dozen", "AABB-A.BB-ACCC");
   const setOffline = offline => tab.send("Network.emulateNetworkConditions", { offline, latency: 0, downloadThroughput: -1, uploadThroughput: -1 });
   await tab.send("Network.enable");
   await setOffline(true);
@@ -38,7 +39,7 @@ async function checkALookThatCannotStart(tab) {
 
 // A page test lets the page settle after each step, so it can't do both of these in one turn.
 async function checkALookThatFollowsAChoiceAtOnce(tab) {
-  await tab.openCut("dozen", "AABB-A.BB-ACCC");
+  await openCut(tab, "dozen", "AABB-A.BB-ACCC");
   await tab.run(() => {
     const list = document.querySelector("#keep");
     list.selectedIndex = 1;
@@ -52,12 +53,12 @@ await withTab(async tab => {
   await checkALookThatCannotStart(tab);
   await checkALookThatFollowsAChoiceAtOnce(tab);
 
-  await tab.openCut("flat", "AABBBB-AAABBB-ACCBD.-CCCCDD-CCCDDD");
+  await openCut(tab, "flat", "AABBBB-AAABBB-ACCBD.-CCCCDD-CCCDDD");
   const usual = await timeLook(tab);
   assert.match(await said(tab), /^Nudge 1 of 118\b/);
   assert.ok(usual.ms < 5000, `the look took ${usual.ms} ms`);
 
-  await tab.openCut("flat", slowest);
+  await openCut(tab, "flat", slowest);
   const slow = await timeLook(tab);
   assert.match(await said(tab), /^Nudge 1 of 46\b/);
   assert.ok(slow.longestGap < slow.ms / 2, `the page was held up for ${slow.longestGap} of ${slow.ms} ms`);

@@ -2,6 +2,7 @@
 // A nudge's marks are painted on the eggs that it names, on any color of lid, and hide no letter.
 import assert from "node:assert/strict";
 import { findBoard } from "./support/pictures.mjs";
+import { openCut } from "./support/saves.mjs";
 import { withTab } from "./support/session.mjs";
 
 const isInk = color => Math.max(...color) < 80;
@@ -60,7 +61,7 @@ async function checkTheFirstOffer(tab) {
 // Goes through the nudges, and reads each that's the first to mark a lid, a letter or the bare egg.
 // Returns what it has met.
 async function checkMarksOn(tab, tray, cut) {
-  await tab.openCut(tray, cut);
+  await openCut(tab, tray, cut);
   const plain = await findBoard(tab), met = new Set();
   const hasLetter = (row, column) => plain.spots(row, column, 20, isInk).length > 0;
   await tab.click("Nudge me");

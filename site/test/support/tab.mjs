@@ -60,15 +60,6 @@ export class Tab {
     await this.waitForText("Always One Egg Over");
   }
 
-  // Opens the page on a cut that has a red egg, and waits for the search. It's put where an earlier
-  // version saved, so this only works until the page has saved a cut or a tray itself.
-  async openCut(tray, cut) {
-    await this.visit("/");
-    await this.run(text => localStorage.setItem("one-egg-over", text), JSON.stringify({ open_tray: tray, drafts: { [tray]: cut } }));
-    await this.visit("/");
-    await this.waitForText("Reshape the lids");
-  }
-
   // Runs a function in the page. Its arguments and its result have to be plain data.
   async run(code, ...args) {
     const { result, exceptionDetails } = await this.send("Runtime.evaluate", {
