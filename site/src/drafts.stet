@@ -11,7 +11,7 @@ pub type Drafts { by_tray: List<Draft> }
   claim @by_tray.size == Tray.all.size
 
 pub fn Drafts.new(notebook: Notebook) -> Drafts {
-  Drafts { by_tray: Tray.all.map(tray => Draft { card: notebook.draft(tray) }) }
+  Drafts { by_tray: Tray.all.map(tray => Draft { card: notebook.cut(tray) }) }
 }
 
 pub fn Drafts.on(self, tray: Tray) -> read Draft { @by_tray[Int(tray)] }

@@ -1,17 +1,26 @@
 // Earlier versions saved everything as one JSON text, at first in :local and then in :unsent.
 import test_tabs { TabStorageArea, css, open_tab }
 import ./helpers { at }
+import ./notebook { Winners, expect_last_and_best }
 import ./screen {
   ask, cut, cut_winner, drawn_cut, open_searched, open_title, record, shows_nothing,
 }
 import ./stored { Deed, saved_by, store_cut }
 
-with test_tabs
-
 const whole_key = "one-egg-over"
 const areas = [TabStorageArea.local, :unsent]
 
-test "what an earlier version saved is carried over, and left as it was" {
+test "after any wins, each tray's last cut and its best come back from an earlier version's text" (
+  winners: Winners,
+) {
+  var cuts = Map<Text, Text>(), bests = Map<Text, Text>()
+  for winner in winners { cuts[winner.tray.name] = winner.spelling }
+  for winner in winners.sorted_by(it => -it.lids) { bests[winner.tray.name] = winner.spelling }
+  text = `{"drafts":` + json.encode(cuts) + `,"best_cuts":` + json.encode(bests) + `}`
+  expect_last_and_best(json.decode<WholeSave>(text).notebook(), winners)
+}
+
+test "what an earlier version saved is carried over, and left as it was" with test_tabs {
   earlier = `{"open_tray":"square","drafts":{"dozen":"AAA.-....-....","square":"AAAA-....-....-...."},"best_cuts":{"dozen":"AAAA-A.BB-ABBB"}}`
   area = each(areas)
   tab = open_tab("/")
@@ -25,7 +34,8 @@ test "what an earlier version saved is carried over, and left as it was" {
   expect record(tab, :dozen) == "Won with 2 lids" and tab.stored(area, whole_key) == earlier
 }
 
-test "a save in :unsent hides all of one in :local, and today's keys hide just their own part" {
+test "a save in :unsent hides all of one in :local, and today's keys hide just their own part"
+    with test_tabs {
   tab = open_tab("/")
   tab.store(
     :local,
@@ -46,7 +56,7 @@ test "a save in :unsent hides all of one in :local, and today's keys hide just t
   expect drawn_cut(tab, :fifteen) == ".....-.....-....."
 }
 
-test "an earlier version's best counts only if it wins when it's searched again" {
+test "an earlier version's best counts only if it wins when it's searched again" with test_tabs {
   tab = open_tab("/")
   tab.store(
     each(areas),
@@ -60,7 +70,7 @@ test "an earlier version's best counts only if it wins when it's searched again"
   expect record(tab, :dozen) == "Won with 2 lids"
 }
 
-test "until a tray's cut is saved, one in an earlier version's tab is followed too" {
+test "until a tray's cut is saved, one in an earlier version's tab is followed too" with test_tabs {
   tab = open_tab("/")
   tab.store(
     each(areas),
@@ -72,7 +82,8 @@ test "until a tray's cut is saved, one in an earlier version's tab is followed t
   expect drawn_cut(tab, :square) == "AAAA-....-....-...."
 }
 
-test "Do it gives way to a cut in an earlier version's tab that this one hasn't heard of yet" {
+test "Do it gives way to a cut in an earlier version's tab that this one hasn't heard of yet"
+    with test_tabs {
   tab = open_searched()
   ask(tab)
   newer = `{"open_tray":"dozen","drafts":{"dozen":"....-AAAA-...."}}`
@@ -85,7 +96,8 @@ test "Do it gives way to a cut in an earlier version's tab that this one hasn't 
 }
 
 // None of today's keys is there to begin with, so even a write of what's unchanged would show.
-test "a save copies nothing of an earlier version's to today's keys, but what it changes" {
+test "a save copies nothing of an earlier version's to today's keys, but what it changes"
+    with test_tabs {
   tab = open_tab("/")
   winners = `{"drafts":{"dozen":"AABB-A.BB-CCCC","square":"AAAA-A.BB-ABBB-ABBB"}}`
   tab.store(each(areas), whole_key, winners)

@@ -1,4 +1,3 @@
-import json
 import ./helpers { card_of }
 
 const two_lids = "AAAA-A.BB-ABBB"
@@ -12,13 +11,13 @@ fn Notebook.best_cut(self, tray: Tray) -> Text? { @best(tray).map(win => win.car
 
 test "a win with more lids doesn't replace the best" {
   var notebook = Notebook {}
-  for spelling in [three_lids, two_lids, three_lids] { notebook.keep_win(win_of(spelling)) }
+  for spelling in [three_lids, two_lids, three_lids] { notebook.add_win(win_of(spelling)) }
   expect notebook.best_cut(:dozen) == two_lids and notebook.best(:square) is none
 }
 
-test "of two wins with as many lids, the later is kept" {
+test "of two wins with as many lids, the later is the best" {
   var notebook = Notebook {}
-  for spelling in [two_lids, "ABBB-A.BB-AAAA"] { notebook.keep_win(win_of(spelling)) }
+  for spelling in [two_lids, "ABBB-A.BB-AAAA"] { notebook.add_win(win_of(spelling)) }
   expect notebook.best_cut(:dozen) == "ABBB-A.BB-AAAA"
 }
 
@@ -26,21 +25,22 @@ test "a saved best that doesn't win is ignored, and doesn't keep out one that do
   // A scrap, a blank card, lids that miss some eggs, and another tray's win.
   for spelling in ["A...-....-....", "....-....-....", ".AAA-AAAA-AAAA", "AAAA-A.BB-ABBB-ABBB"] {
     var notebook = Notebook {}
-    notebook.best_cuts["dozen"] = spelling
+    notebook.texts[:best(:dozen)] = spelling
     expect notebook.best(:dozen) is none
-    notebook.keep_win(win_of(three_lids))
+    notebook.add_win(win_of(three_lids))
     expect notebook.best_cut(:dozen) == three_lids
   }
 }
 
 test "a damaged entry reads as a blank card on the first tray" {
-  var notebook = Notebook { open_tray: "gross" }
-  notebook.drafts["dozen"] = "AA"
-  expect notebook.draft(notebook.tray()) == Card(:dozen)
+  var notebook = Notebook {}
+  notebook.texts[:open_tray] = "gross"
+  notebook.texts[:cut(:dozen)] = "AA"
+  expect notebook.cut(notebook.open_tray()) == Card(:dozen)
 }
 
 // A win on each tray, and on the smallest and the largest one with more lids too.
-table Winner           | tray: Tray | lids: Int | spelling: Str {
+pub table Winner       | tray: Tray | lids: Int | spelling: Str {
   dozen                | :dozen     | 2         | "AAAA-A.BB-ABBB"
   dozen_in_three       | :dozen     | 3         | "AAAB-C.BB-CCCB"
   dozen_in_three_again | :dozen     | 3         | "AABB-A.BB-CCCC"
@@ -52,26 +52,29 @@ table Winner           | tray: Tray | lids: Int | spelling: Str {
   flat_in_five         | :flat      | 5         | "ECCCCC-ECCDDD-E.ABBD-EAABBD-EAAABD"
 }
 
-type Winners = List<Winner> where it.size <= 8
+pub type Winners = List<Winner> where it.size <= 8
 
-test "after any wins, each tray's last cut and its best come back from the saved text" (
+// Expects what a player should find after cutting each of these in turn.
+pub fn expect_last_and_best(notebook: Notebook, winners: Winners) {
+  for tray in Tray.all {
+    own = winners.filter(winner => winner.tray == tray)
+    best = own.last_where(winner => own.all(other => winner.lids <= other.lids))
+    expect notebook.only_bests().best_cut(tray) == best.map(winner => "{winner.spelling}")
+    if own.last() is some(last) { expect notebook.cut(tray).spelled() == last.spelling }
+  }
+}
+
+test "after any wins, each tray's last cut and its best come back from the saved entries" (
   winners: Winners,
 ) {
   var notebook = Notebook(), entries = Map<Entry, Text>()
   for winner in winners {
     card = card_of(winner.tray, winner.spelling)
     before = copy notebook
-    notebook.keep_draft(card)
-    notebook.keep_win(Win.of(card) else panic("{winner.name} doesn't win"))
+    notebook.set_cut(card)
+    notebook.add_win(Win.of(card) else panic("{winner.name} doesn't win"))
     for entry, text in notebook.changes_since(before) { entries[entry] = text }
   }
 
-  // Earlier versions saved it whole.
-  reloaded = each(Notebook().with_entries(entries), json.decode<Notebook>(json.encode(notebook)))
-  for tray in Tray.all {
-    own = winners.filter(winner => winner.tray == tray)
-    best = own.last_where(winner => own.all(other => winner.lids <= other.lids))
-    expect reloaded.without_drafts().best_cut(tray) == best.map(winner => "{winner.spelling}")
-    if own.last() is some(last) { expect reloaded.draft(tray).spelled() == last.spelling }
-  }
+  expect_last_and_best(Notebook().with_changes(entries), winners)
 }

@@ -1,6 +1,7 @@
 // Keeps the notebook in the browser. A tab can miss what another has saved in the last few
 // milliseconds, so each entry has its own key, and is written only when this tab changes it.
 import storage
+import ./earlier_saves { earlier_saves }
 import ./notebook { Entry, Notebook, all_entries }
 
 const storage_key = "one-egg-over"
@@ -11,7 +12,7 @@ const longest_wait = 2s
 fn key_of(entry: Entry) -> Text {
   match entry {
     :open_tray => "{storage_key}/open"
-    :draft(tray) => "{storage_key}/cut/{tray.name}"
+    :cut(tray) => "{storage_key}/cut/{tray.name}"
     :best(tray) => "{storage_key}/best/{tray.name}"
   }
 }
@@ -28,17 +29,16 @@ fn read_entries() -> Map<Entry, Text> {
 
 // `on.outside_change` runs when the notebook takes in something that this tab didn't save.
 pub helper saved_notebook(on.outside_change) {
-  // Earlier versions saved it whole, at first in :local. That stands in for any missing entry.
-  live oldest = storage.slot(storage_key, Notebook(), on.outside_change: take_in())
-  live older = storage.slot(storage_key, @oldest.value, area: :unsent, on.outside_change: take_in())
+  // This stands in for any entry that has no key of its own yet.
+  live earlier = earlier_saves(on.outside_change: take_in())
   live other_tabs = storage.watch(storage_key, on.outside_change: take_in())
 
-  var stored = @older.value.with_entries(read_entries())
+  var stored = @earlier.notebook.with_changes(read_entries())
   var unsaved = Map<Entry, Text>()  // These are tried again at each change.
   var is_restored = false
   var is_overdue = false
 
-  pub live value = @stored.with_entries(@unsaved)
+  pub live value = @stored.with_changes(@unsaved)
   pub live is_ready = @is_restored or @is_overdue
   pub live has_failed = not @unsaved.is_empty()
 
@@ -62,20 +62,19 @@ pub helper saved_notebook(on.outside_change) {
   }
 
   pub fn read_again() {
-    @oldest.read_again()
-    @older.read_again()
+    @earlier.read_again()
     take_in()
   }
 
   fn take_in() {
-    newest = @older.value.with_entries(read_entries())
+    newest = @earlier.notebook.with_changes(read_entries())
     if newest == @stored { return }
     (known, changes) = (copy @value, newest.changes_since(@stored))
     @unsaved.retain((entry, _) => not changes.has(entry))
     @stored = newest
 
     // Two tabs may have saved wins on one tray at once, and the worse one may have landed last.
-    for win in @value.better_wins_in(known) { write(it => it.keep_win(win)) }
+    for win in @value.better_wins_in(known) { write(it => it.add_win(win)) }
     on.outside_change()
   }
 
@@ -93,7 +92,7 @@ pub helper saved_notebook(on.outside_change) {
       if Storage.set(:unsent, key_of(entry), text) { written[entry] = text }
     }
 
-    @stored = @stored.with_entries(written)
+    @stored = @stored.with_changes(written)
     @unsaved.retain((entry, _) => not written.has(entry))
   }
 }

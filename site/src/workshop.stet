@@ -13,12 +13,12 @@ live saved = saved_notebook(on.outside_change: follow_other_tab())
 live notebook = @saved.value
 pub live has_save_failed = @saved.has_failed
 
-// Reading a best cut takes a search, so these don't follow the drafts, which change at each stroke.
-live records = @notebook.without_drafts()
-live best_wins = Tray.all.filter_map(tray => @records.best(tray))
+// Reading a best cut takes a search, so these don't follow the cuts, which change at each stroke.
+live bests = @notebook.only_bests()
+live best_wins = Tray.all.filter_map(tray => @bests.best(tray))
 
 // Each tab has its own open tray. The saved one only says where to start.
-pub var tray = @notebook.tray()
+pub var tray = @notebook.open_tray()
 var drafts = Drafts(@notebook)
 var stroke: Stroke? = none
 
@@ -27,7 +27,7 @@ pub var is_open = false
 
 task open_when_ready {
   await until @saved.is_ready
-  @tray = @notebook.tray()
+  @tray = @notebook.open_tray()
   @is_open = true
 }
 
@@ -47,27 +47,31 @@ fn kit_on(card: Card) -> Kit? {
   card.kit() catch _ { none }
 }
 
-fn save() {
-  draft = copy @kept_card
-  @saved.change(it => it.keep_draft(draft))
+// Another tab may have opened some other tray since. The next visit starts where the last cut was.
+fn save_cut_and_tray() {
+  cut = copy @kept_card
+  @saved.change(it => {
+    it.set_cut(cut)
+    it.set_open_tray(cut.tray)
+  })
 }
 
 // If another tab has changed the cut meanwhile, it may have a later win too.
 pub fn save_win(win: Win) {
-  @saved.change(it => if it.draft(win.card.tray) == win.card { it.keep_win(win) })
+  @saved.change(it => if it.cut(win.card.tray) == win.card { it.add_win(win) })
 }
 
 pub fn open_tray(tray: Tray) {
   if tray == @tray { return }
-  @saved.change(it => it.keep_tray(tray))
+  @saved.change(it => it.set_open_tray(tray))
   @stroke = none
   @tray = tray
 }
 
 // The notebook has all of this tab's own cuts, even those that couldn't be saved.
 fn follow_other_tab() {
-  if @notebook.draft(@tray) != @kept_card { @stroke = none }
-  for each_tray in Tray.all { @drafts.follow(@notebook.draft(each_tray)) }
+  if @notebook.cut(@tray) != @kept_card { @stroke = none }
+  for each_tray in Tray.all { @drafts.follow(@notebook.cut(each_tray)) }
 }
 
 // Another tab may have made a cut that this one hasn't heard of yet, which neither Undo nor a nudge
@@ -80,24 +84,24 @@ fn begin_change() {
 // Makes a change as one step, which Undo takes back.
 pub fn replace_card(changed: Card) {
   begin_change()
-  if @drafts.replace(changed) { save() }
+  if @drafts.replace(changed) { save_cut_and_tray() }
 }
 
 pub fn clear() { replace_card(Card(@tray)) }
 
 pub fn take_nudge(nudge: Nudge) {
   begin_change()
-  if @drafts.take_nudge(nudge) { save() }
+  if @drafts.take_nudge(nudge) { save_cut_and_tray() }
 }
 
 pub fn undo_change() {
   begin_change()
-  if @drafts.undo(@tray) { save() }
+  if @drafts.undo(@tray) { save_cut_and_tray() }
 }
 
 pub fn redo_change() {
   begin_change()
-  if @drafts.redo(@tray) { save() }
+  if @drafts.redo(@tray) { save_cut_and_tray() }
 }
 
 pub fn start_stroke(egg: Cell) { @stroke = Stroke(@kept_card, egg) }
