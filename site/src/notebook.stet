@@ -90,7 +90,7 @@ pub fn Notebook.with_changes(self, changes: Map<Entry, Text>) -> Notebook {
     result.texts.get(entry) == (changes.get(entry) else @texts.get(entry))
   }
 
-  var texts = @texts
+  var texts = copy @texts
   for entry, text in changes { texts[entry] = text }
   Notebook { texts }
 }

@@ -1,23 +1,22 @@
-// Keeps the notebook in the browser. A tab can miss what another has saved in the last few
+// Saves the notebook in the browser. A tab can miss what another has saved in the last few
 // milliseconds, so each entry has its own key, and is written only when this tab changes it.
 import storage
+import ./backlog { Backlog }
+import ./crash_wait { crash_wait }
 import ./earlier_saves { earlier_saves }
 import ./notebook { Entry, Notebook, all_entries }
 
-const storage_key = "one-egg-over"
-
-// If the disk is slower than this, the page goes ahead, but it saves nothing until that answers.
-const longest_wait = 2s
+const key_prefix = "one-egg-over"
 
 fn key_of(entry: Entry) -> Text {
   match entry {
-    :open_tray => "{storage_key}/open"
-    :cut(tray) => "{storage_key}/cut/{tray.name}"
-    :best(tray) => "{storage_key}/best/{tray.name}"
+    :open_tray => "{key_prefix}/open"
+    :cut(tray) => "{key_prefix}/cut/{tray.name}"
+    :best(tray) => "{key_prefix}/best/{tray.name}"
   }
 }
 
-// Only :unsent outlasts a crash.
+// The entries are in :unsent, since only that outlasts a crash.
 fn read_entries() -> Map<Entry, Text> {
   var texts = Map<Entry, Text>()
   for entry in all_entries() {
@@ -27,72 +26,74 @@ fn read_entries() -> Map<Entry, Text> {
   texts
 }
 
-// `on.outside_change` runs when the notebook takes in something that this tab didn't save.
+// Returns those that storage took.
+fn write_entries(texts: Map<Entry, Text>) -> Map<Entry, Text> {
+  var written = Map<Entry, Text>()
+  for entry, text in texts {
+    if Storage.set(:unsent, key_of(entry), text) { written[entry] = text }
+  }
+
+  written
+}
+
+// `on.outside_change` runs when the notebook gets something that this tab didn't save.
 pub helper saved_notebook(on.outside_change) {
-  // This stands in for any entry that has no key of its own yet.
-  live earlier = earlier_saves(on.outside_change: take_in())
-  live other_tabs = storage.watch(storage_key, on.outside_change: take_in())
+  live earlier = earlier_saves(on.outside_change: reconcile())
+  live wait = crash_wait(key_prefix, on.restored: start_writing())
 
-  var stored = @earlier.notebook.with_changes(read_entries())
-  var unsaved = Map<Entry, Text>()  // These are tried again at each change.
-  var is_restored = false
-  var is_overdue = false
+  // Nothing reads this. It's declared so that it listens for other tabs' writes.
+  live entry_listener = storage.watch(key_prefix, on.outside_change: reconcile())
 
-  pub live value = @stored.with_changes(@unsaved)
-  pub live is_ready = @is_restored or @is_overdue
-  pub live has_failed = not @unsaved.is_empty()
+  var backlog = Backlog(read_notebook())
+  var can_write = false
 
-  // What a crash took is put back a moment after the page opens, unless its key is written first.
-  // Nothing says when that's over, but a call for files waits its turn behind it.
-  task wait_for_restore {
-    _ = await Storage.files(storage_key)
-    read_again()
-    @is_restored = true
-    store_unsaved()
-  }
+  pub live value = @backlog.notebook()
+  pub live is_ready = @wait.is_over
+  pub live has_failed = not @backlog.unwritten.is_empty()
 
-  task stop_waiting {
-    await sleep(longest_wait)
-    @is_overdue = true
-  }
-
+  // The change is made to the newest notebook.
   pub fn change(make_change: fn(edit Notebook)) {
-    read_again()
+    sync()
     write(make_change)
   }
 
-  pub fn read_again() {
+  // Reconciles with saves that this tab hasn't heard of, in any format.
+  pub fn sync() {
     @earlier.read_again()
-    take_in()
+    reconcile()
   }
 
-  fn take_in() {
-    newest = @earlier.notebook.with_changes(read_entries())
-    if newest == @stored { return }
-    (known, changes) = (copy @value, newest.changes_since(@stored))
-    @unsaved.retain((entry, _) => not changes.has(entry))
-    @stored = newest
+  // An earlier version's save stands in for any entry that has no key of its own yet.
+  fn read_notebook() -> Notebook { @earlier.notebook.with_changes(read_entries()) }
 
-    // Two tabs may have saved wins on one tray at once, and the worse one may have landed last.
-    for win in @value.better_wins_in(known) { write(it => it.add_win(win)) }
+  // Follows what's in storage, and then writes back any better win that it has lost.
+  fn reconcile() {
+    newest = read_notebook()
+    if newest == @backlog.stored { return }
+    known = copy @value
+    @backlog.follow(newest)
+    put_back_better_wins(known)
     on.outside_change()
   }
 
-  fn write(make_change: fn(edit Notebook)) {
-    var changed = copy @value
-    make_change(edit changed)
-    for entry, text in changed.changes_since(@value) { @unsaved[entry] = text }
-    store_unsaved()
+  // Two tabs may have saved wins on one tray at once, and the worse one may have landed last.
+  fn put_back_better_wins(known: Notebook) {
+    for win in @value.better_wins_in(known) { write(it => it.add_win(win)) }
   }
 
-  fn store_unsaved() {
-    if not @is_restored { return }
-    var written = Map<Entry, Text>()
-    for entry, text in @unsaved {
-      if Storage.set(:unsent, key_of(entry), text) { written[entry] = text }
-    }
+  fn start_writing() {
+    sync()
+    @can_write = true
+    write_backlog()
+  }
 
-    @stored = @stored.with_changes(written)
-    @unsaved.retain((entry, _) => not written.has(entry))
+  fn write(make_change: fn(edit Notebook)) {
+    @backlog.change(make_change)
+    write_backlog()
+  }
+
+  // Whatever fails stays in the backlog, and so is tried again at the next change.
+  fn write_backlog() {
+    if @can_write { @backlog.mark_written(write_entries(@backlog.unwritten)) }
   }
 }

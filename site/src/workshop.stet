@@ -78,7 +78,7 @@ fn follow_other_tab() {
 // may wipe out.
 fn begin_change() {
   @stroke = none
-  @saved.read_again()
+  @saved.sync()
 }
 
 // Makes a change as one step, which Undo takes back.
