@@ -13,11 +13,8 @@ import ./words { card_summary, place_name }
 import ./workshop
 
 pub view CuttingPanel() {
-  // The panel starts over with each tray and each screen, and so does this choice.
-  var kept: Int? = none
-
   fn ask() {
-    nudging.look(@kept)
+    nudging.look()
     focus_in_place("#nudge")
   }
 
@@ -30,11 +27,11 @@ pub view CuttingPanel() {
     <div class="board"><CuttingBoard/></div>
     <div class="below-board">
       <p id="cutting-status" role="status">{card_summary(workshop.card)}</p>
-      <NudgeBox kept={@kept}/>
+      <NudgeBox/>
     </div>
     <div class="row">
       <div class="asking">
-        <KeepList kept={edit @kept}/>
+        <KeepList/>
         <button id="nudge-me" class="small" disabled={not nudging.can_look} on.click={ask()}>
           "Nudge me"
         </button>

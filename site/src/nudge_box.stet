@@ -7,7 +7,7 @@ import ./nudging
 import ./words { egg_total, place_name }
 import ./workshop
 
-pub view NudgeBox(kept: Int?) {
+pub view NudgeBox() {
   var held_height = 0.0
 
   // The room is kept after an offer has gone, or Undo and Clear would jump under the pointer.
@@ -15,14 +15,6 @@ pub view NudgeBox(kept: Int?) {
     run while nudging.is_showing
 
     await page.watch_rect("#nudge", box => @held_height = box?.height else 0.0)
-  }
-
-  // A card includes its tray, and the view goes with its screen.
-  task go_stale {
-    restart on workshop.card
-
-    on_exit(() => nudging.put_away())
-    await until false
   }
 
   // A button that's disabled would drop the focus, as when Undo is pressed while it's there.
@@ -47,7 +39,7 @@ pub view NudgeBox(kept: Int?) {
             for i, sentence in sentences(nudges[shown]) key i { <span>{sentence}</span> " " }
           </p>
         }
-        some(:no_nudge) => <p>{no_nudge_message(kept)}</p>
+        some(:no_nudge) => <p>{no_nudge_message(nudging.kept)}</p>
         some(:unavailable) => <p>
           "The look couldn't start. Check your connection, and try again."
         </p>

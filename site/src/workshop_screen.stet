@@ -56,6 +56,7 @@ pub view WorkshopScreen() {
         </p>
       </hgroup>
     </header>
+    <nudging.StartOverOnLeaving/>
     <TrayPicker/>
     <Panels key={workshop.tray}/>
     <ResultBar key={workshop.tray}/>
