@@ -4,18 +4,13 @@ import page
 import ./card { Change, letter }
 import ./nudge { Nudge }
 import ./nudging
+import ./steady { lasting_height }
 import ./words { egg_total, place_name }
 import ./workshop
 
 pub view NudgeBox() {
-  var held_height = 0.0
-
-  // The room is kept after an offer has gone, or Undo and Clear would jump under the pointer.
-  task hold_height {
-    run while nudging.is_showing
-
-    await page.watch_rect("#nudge", box => @held_height = box?.height else 0.0)
-  }
+  // The room outlasts an offer, or Undo and Clear would jump under the pointer.
+  live height = lasting_height("#nudge", nudging.is_showing)
 
   // A button that's disabled would drop the focus, as when Undo is pressed while it's there.
   task catch_focus {
@@ -29,7 +24,13 @@ pub view NudgeBox() {
     focus_in_place("#nudge-me")
   }
 
-  <div id="nudge" style.min-height="{@held_height}px" role="group" aria-label="Nudge" tabindex="-1">
+  <div
+    id="nudge"
+    style.min-height="{@height.pixels}px"
+    role="group"
+    aria-label="Nudge"
+    tabindex="-1"
+  >
     <div id="nudge-status" role="status">
       if nudging.is_looking { <p>"Looking for a nudge…"</p> }
       match nudging.answer {

@@ -1,8 +1,9 @@
 // Where an offer goes in windows of many sizes, and that nothing moves as it comes and goes.
 import test_tabs { BrowserTab, css, wait }
+import ./helpers { at }
 import ./screen {
-  ask, board, first_cut, first_offer, flat_cut, load_cut, looking, open_searched, open_sized, said,
-  shows_nothing,
+  ask, board, first_cut, first_offer, flat_cut, load_cut, looking, open_searched, open_sized, point,
+  said, shows_nothing,
 }
 import ./stored { store_cut }
 import ./tray { Tray }
@@ -130,4 +131,20 @@ test "nothing slides as a choice ends an offer, and no offer pushes Clear under 
   start = tab.bounding_boxes(still)
   tab.type("Keep", "A")
   expect shows_nothing(tab) and tab.bounding_boxes(still) == start
+}
+
+test "the screen's spare room outlasts a nudge that's made, and goes with the next stroke" {
+  set_time_limit(2m)
+  tab = open_crate(360, 1000, false)
+  ask(tab)
+  screen = css(".screen")
+  with_offer = tab.bounding_box(screen).height
+  for label in ["Do it", "Dozen"] { tab.click(label) }
+  wait(1s)
+  point(tab, board, at(0, 0))
+  expect tab.bounding_box(screen).height == with_offer
+  tab.pointer_down()
+  expect tab.bounding_box(screen).height == with_offer
+  tab.pointer_up()
+  expect tab.bounding_box(screen).height < with_offer
 }

@@ -1,5 +1,4 @@
 // The screen where a set of lids is designed.
-import page
 import widgets/shortcuts { Command }
 import ./cutting_panel { CuttingPanel }
 import ./grid { Cell }
@@ -7,6 +6,7 @@ import ./nudging
 import ./packing_panel { PackingPanel }
 import ./result_bar { ResultBar }
 import ./save_warning { SaveWarning }
+import ./steady { frozen_height, lasting_height }
 import ./tray_picker { TrayPicker }
 import ./verdict_panel { VerdictPanel }
 import ./workshop
@@ -20,26 +20,11 @@ const commands: List<Command<Shortcut>> = [
 
 pub view WorkshopScreen() {
   var listener = shortcuts.Listener()
-  var held_height: F64? = none
-
-  // A stroke shortens the messages below the board. If that shortened a page that's scrolled to its
-  // end, the board would slide under the finger, so the screen keeps its height until it's let go.
-  task hold_height {
-    restart on workshop.is_stroking
-
-    @held_height = if workshop.is_stroking { page.rect(".screen")?.height } else { none }
-  }
-
-  // So does a nudge that's made. That height is kept until the next stroke is over.
-  task hold_height_for_nudge {
-    run while nudging.is_showing and not workshop.is_stroking
-
-    await page.watch_rect(".screen", box => @held_height = box?.height)
-  }
+  live height = screen_height()
 
   <main
     class="screen"
-    style.min-height="{@held_height else 0.0}px"
+    style.min-height="{@height.pixels}px"
     on.keydown={
       shortcut = @listener.press(event, commands) else return
       match shortcut {
@@ -62,6 +47,25 @@ pub view WorkshopScreen() {
     <ResultBar key={workshop.tray}/>
     if workshop.has_save_failed { <SaveWarning/> }
   </main>
+}
+
+// If a page that's scrolled to its end got shorter, the board would slide. So the screen has a
+// least height whenever the words below the board may shrink.
+helper screen_height() {
+  // A stroke changes them as it goes.
+  live for_stroke = frozen_height(".screen", workshop.is_stroking)
+
+  // "Do it" changes them as its offer goes, so this has to outlast the offer.
+  live for_nudge = lasting_height(".screen", nudging.is_showing and not workshop.is_stroking)
+
+  pub live pixels = max(@for_stroke.pixels, @for_nudge.pixels)
+
+  // The next stroke freezes that room with the rest, and gives it all back when it's let go.
+  task hand_over_to_stroke {
+    run while workshop.is_stroking
+
+    @for_nudge.release()
+  }
 }
 
 view Panels() {
