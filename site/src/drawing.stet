@@ -107,24 +107,17 @@ pub view Lid(piece: Piece, pose: Pose, ...g) {
   </g>
 }
 
-// A picture of one lid by itself.
-pub view LoneLid(piece: Piece) {
+// A picture of one lid by itself. A blank one takes the same room, and shows nothing.
+pub view LoneLid(piece: Piece, is_blank: Bool = false) {
   pose = laid_down(piece.shape, Cell { row: 0, column: 0 })
-  bounds = Bounds.of(piece.shape, pose)
+  Bounds { rows, columns, .. } = Bounds.of(piece.shape, pose)
+  label = "Lid {letter(piece.mark)}, over {piece.area()} eggs"
 
-  <Picture
-    rows={bounds.rows}
-    columns={bounds.columns}
-    role="img"
-    aria-label="Lid {letter(piece.mark)}, over {piece.area()} eggs"
-  >
-    <Lid piece={piece} pose={pose}/>
-  </Picture>
-}
-
-// A blank that's the size of that picture.
-pub view RoomForLid(piece: Piece) {
-  bounds = Bounds.of(piece.shape, laid_down(piece.shape, Cell { row: 0, column: 0 }))
-
-  <Picture rows={bounds.rows} columns={bounds.columns} aria-hidden="true"></Picture>
+  if is_blank {
+    <Picture rows={rows} columns={columns} aria-hidden="true"></Picture>
+  } else {
+    <Picture rows={rows} columns={columns} role="img" aria-label={label}>
+      <Lid piece={piece} pose={pose}/>
+    </Picture>
+  }
 }

@@ -15,8 +15,5 @@ hgroup { flex: 1 1 18rem; }
 h2 { margin: 0; font: 700 1.4rem var(--font-heading); }
 button { text-align: start; }
 
-.hints { --cell: 0.9rem; display: flex; flex-wrap: wrap; gap: 0.5rem; align-items: center; }
-.hints :global(.lid text) { visibility: hidden; }
-
 /* This is wide enough for either of its buttons, and stays so when it has neither. */
 .onward { display: flex; width: 12em; }
