@@ -45,7 +45,7 @@ pub view PackingPanel(spare: Cell) {
       }
     </div>
     <p id="packing-status" role="status">
-      <Steady text={caption(@verdict, spare)} room_for={[caption(:red, spare)]}/>
+      <Steady text={caption(@verdict, spare)} room_for={[room_for_any_caption(spare)]}/>
     </p>
     <div class="row">
       <button
@@ -66,3 +66,6 @@ fn caption(verdict: Verdict, spare: Cell) -> Text {
     :undecided => "The egg in {place_name(spare)} hasn't been tried yet."
   }
 }
+
+// A red egg's caption is the longest. With room for that, a verdict can't move what's below it.
+fn room_for_any_caption(spare: Cell) -> Text { caption(:red, spare) }

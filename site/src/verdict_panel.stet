@@ -54,7 +54,7 @@ pub view VerdictPanel(edit chosen: Cell, edit hovered: Cell?) {
       <p id="verdict-keys" class="keys">"Arrows point at another egg."</p>
     </div>
     <p id="verdict-status" role="status">
-      <Steady text={tally()} room_for={[near_miss(tray.egg_count(), tray.egg_count())]}/>
+      <Steady text={tally()} room_for={[room_for_any_tally()]}/>
     </p>
     <ul class="row legend muted">
       <li class="green">"Can be left out"</li>
@@ -94,7 +94,13 @@ fn tally() -> Text {
   near_miss(inspection.green_count, inspection.red_count)
 }
 
-// This is the longest tally.
 fn near_miss(green: Int, red: Int) -> Text {
   "{green} of {egg_total(workshop.tray.egg_count())} can be left out. Reshape the lids to free the other {red}."
+}
+
+// This is measured, and never shown. A near miss has the longest words, and neither of its counts
+// has more digits than the tray's, so a search can't move what's below it as it ends.
+fn room_for_any_tally() -> Text {
+  largest_count = workshop.tray.egg_count()
+  near_miss(largest_count, largest_count)
 }
