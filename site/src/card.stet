@@ -138,7 +138,7 @@ pub fn Card.toggle(edit self, egg: Cell) {
 // What's to be over one egg: a piece's mark, or none to leave it bare.
 pub data Change { key egg: Cell, mark: Int? }
 
-// Unlike a stroke, this gives no new mark to a part that's cut off. So before the result is kept,
+// Unlike a stroke, this gives no new mark to a part that's cut off. So before the result is used,
 // check that each mark is still one piece.
 pub fn Card.changed(self, changes: [Change]) -> Card {
   claim result.tray == @tray

@@ -5,6 +5,7 @@ import ./notebook { Notebook }
 import ./nudge { Nudge, keeps }
 import ./tray { Tray }
 
+// A draft is a card together with its history. Only the card is ever saved.
 pub data Draft { card: Card, history: undo.History<Card> = undo.History<Card>.new() }
 
 pub type Drafts { by_tray: List<Draft> }

@@ -23,7 +23,7 @@ task inspect {
 // A stroke that's under way may yet be taken back, so its win waits until it's let go. One that
 // hasn't changed the card yet holds nothing up.
 task record_win {
-  run while @is_won and workshop.is_card_kept
+  run while @is_won and workshop.is_card_settled
 
   if Win.of(workshop.card) is some(win) { workshop.save_win(win) }
 }

@@ -109,7 +109,7 @@ test "Do it gives way to a cut that this tab hasn't heard of yet" {
   expect drawn_lids(tab, board, :dozen) == "....-AAAA-...."
 }
 
-test "Do it goes ahead after an unheard cut on another tray, and keeps that too" {
+test "Do it goes ahead after an unheard cut on another tray, which is still saved" {
   tab = open_searched()
   ask(tab)
   store_cut(tab, :fifteen, "AAA..-.....-.....", is_heard: false)

@@ -22,19 +22,19 @@ fn status(tab: BrowserTab) -> Text { tab.texts(css("#play-status"))[0] }
 
 fn first_cell(tab: BrowserTab, letter: Str) -> Cell { drawn_cells(tab, table, letter)[0] }
 
-fn looks_packed(tab: BrowserTab) -> Bool { tab.count(css(".play-table.packed")) == 1 }
+fn is_drawn_packed(tab: BrowserTab) -> Bool { tab.count(css(".play-table.packed")) == 1 }
 
 test "only today's egg has a star, and it looks packed only while it is" {
   tab = open_tab(link)
   expect tab.count(css(".badge-star")) == 1 and tab.count(css(".wanted .badge-star")) == 1
-  expect not looks_packed(tab)
+  expect not is_drawn_packed(tab)
   tab.click("Show me how")
-  expect looks_packed(tab)
+  expect is_drawn_packed(tab)
   tab.click("Day after")
-  expect not looks_packed(tab)
+  expect not is_drawn_packed(tab)
   tab.click("Day before")
   tab.press_in(css(table), "up")
-  expect status(tab) == "Some lids overlap." and not looks_packed(tab)
+  expect status(tab) == "Some lids overlap." and not is_drawn_packed(tab)
 }
 
 test "today's egg is packed by dragging and tapping" {
@@ -98,7 +98,7 @@ test "the next day has another egg, for which yesterday's packing won't do" {
   expect drawn(tab) == "....-....-...."
 }
 
-test "a look at the sheet doesn't disturb the lids" {
+test "viewing the sheet doesn't disturb the lids" {
   tab = open_tab(link)
   drag(tab, [first_cell(tab, "A"), at(0, 0)])
   tab.click("On paper")
@@ -233,7 +233,7 @@ test "the table's date changes only when it's asked to, and no change moves a li
       }
       :pack => {
         tab.click("Show me how")
-        expect looks_packed(tab)
+        expect is_drawn_packed(tab)
         lids = drawn(tab)
       }
       :print => for is_printing in [true, false] { tab.set_printing(is_printing) }

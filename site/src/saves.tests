@@ -14,7 +14,7 @@ with test_tabs
 const three_lids = "AABB-A.BB-CCCC"
 const square_winner = "AAAA-A.BB-ABBB-ABBB"
 
-test "each tray keeps its own cut, through a switch and a reload" {
+test "each tray's own cut outlasts a switch and a reload" {
   tab = open_searched()
   cut(tab, [at(0, 1), at(0, 2)])
   tab.click("Square")
@@ -155,7 +155,7 @@ test "cutting still works when nothing can be saved" {
   expect drawn_cut(tab, :dozen) == "AAAB-A.BB-ACCC"
 }
 
-test "the trays keep their cuts and histories when nothing can be saved" {
+test "the trays' cuts and histories last when nothing can be saved" {
   tab = open_tab("/")
   tab.set_storage_full(true)
   change_two_trays(tab)
@@ -201,7 +201,7 @@ test "a warning that's dismissed stays away until a save has worked and another 
   expect drawn_cut(tab, :dozen) == "....-....-...."
 }
 
-test "two tabs that search at the same time both keep their wins" {
+test "two tabs that search at the same time both save their wins" {
   first = open_tab("/")
   store_cut(first, :dozen, "AAAA-A.BB-ABBB")
   store_cut(first, :square, square_winner)

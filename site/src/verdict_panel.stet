@@ -66,19 +66,25 @@ pub view VerdictPanel(edit chosen: Cell, edit hovered: Cell?) {
 
 // The sign repeats the color, for anyone who can't tell red from green.
 pub view JudgedEgg(at: Cell, ...g) {
-  look = look_of(inspection.verdict(at))
-  <Egg at={at} class={look.name} role="img" aria-label="{place_name(at)}: {look.meaning}" ...>
-    <path class="sign" d={look.sign}/>
+  appearance = appearance_of(inspection.verdict(at))
+  <Egg
+    at={at}
+    class={appearance.name}
+    role="img"
+    aria-label="{place_name(at)}: {appearance.meaning}"
+    ...
+  >
+    <path class="sign" d={appearance.sign}/>
   </Egg>
 }
 
-table Look  | meaning: Str        | sign: Str {
-  green     | "can be left out"   | "M-12 6l9 9l16-19"
-  red       | "can't be left out" | "M-10-4l20 20m0-20l-20 20"
-  undecided | "undecided"         | "M-12 7h0m12 0h0m12 0h0"
+table Appearance | meaning: Str        | sign: Str {
+  green          | "can be left out"   | "M-12 6l9 9l16-19"
+  red            | "can't be left out" | "M-10-4l20 20m0-20l-20 20"
+  undecided      | "undecided"         | "M-12 7h0m12 0h0m12 0h0"
 }
 
-fn look_of(verdict: Verdict) -> Look {
+fn appearance_of(verdict: Verdict) -> Appearance {
   match verdict {
     :green(_) => :green
     :red => :red

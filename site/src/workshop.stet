@@ -31,12 +31,13 @@ task open_when_ready {
   @is_open = true
 }
 
-live kept_card = @drafts.on(@tray).card
+// The cut without any stroke that's under way. This is the one that's saved.
+live settled_card = @drafts.on(@tray).card
 
-pub live card = if @stroke is some(stroke) { stroke.card } else { @kept_card }
+pub live card = if @stroke is some(stroke) { stroke.card } else { @settled_card }
 pub live kit = kit_on(@card)
 pub live is_stroking = @stroke is not none
-pub live is_card_kept = @card == @kept_card
+pub live is_card_settled = @card == @settled_card
 pub live stroke_tip = @stroke?.tip
 pub live can_undo = @drafts.on(@tray).history.can_undo()
 pub live can_redo = @drafts.on(@tray).history.can_redo()
@@ -49,7 +50,7 @@ fn kit_on(card: Card) -> Kit? {
 
 // Another tab may have opened some other tray since. The next visit starts where the last cut was.
 fn save_cut_and_tray() {
-  cut = copy @kept_card
+  cut = copy @settled_card
   @saved.change(it => {
     it.set_cut(cut)
     it.set_open_tray(cut.tray)
@@ -70,7 +71,7 @@ pub fn open_tray(tray: Tray) {
 
 // The notebook has all of this tab's own cuts, even those that couldn't be saved.
 fn follow_other_tab() {
-  if @notebook.cut(@tray) != @kept_card { @stroke = none }
+  if @notebook.cut(@tray) != @settled_card { @stroke = none }
   for each_tray in Tray.all { @drafts.follow(@notebook.cut(each_tray)) }
 }
 
@@ -104,7 +105,7 @@ pub fn redo_change() {
   if @drafts.redo(@tray) { save_cut_and_tray() }
 }
 
-pub fn start_stroke(egg: Cell) { @stroke = Stroke(@kept_card, egg) }
+pub fn start_stroke(egg: Cell) { @stroke = Stroke(@settled_card, egg) }
 
 pub fn move_stroke(cell: Cell) {
   if @stroke_tip == cell { return }

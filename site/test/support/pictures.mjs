@@ -73,9 +73,9 @@ class Picture {
   verdict(row, column) {
     const shell = this.shell(row, column);
     const [tick, cross] = [[-11, 7], [-8, -2]].map(spot => colorName(this.color(row, column, ...spot)));
-    const look = `${shell} ${tick} ${cross}`;
+    const colors = `${shell} ${tick} ${cross}`;
     if (shell === "pale") return "?";
-    return { "green pale green": "o", "red red pale": "x" }[look] ?? `(${look})`;
+    return { "green pale green": "o", "red red pale": "x" }[colors] ?? `(${colors})`;
   }
 
   verdicts() { return this.spell((row, column) => this.verdict(row, column)); }
