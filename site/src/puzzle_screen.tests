@@ -1,6 +1,8 @@
 import test_tabs { BrowserTab, css, open_blank_tab, open_tab, role, wait }
 import ./helpers { at }
-import ./screen { board, cut_winner, drawn_cells, drawn_lids, egg_at, open_searched }
+import ./screen {
+  board, cut, cut_winner, drawn_cells, drawn_lids, drawn_verdicts, egg_at, open_searched,
+}
 import ./tray { Tray }
 
 with test_tabs
@@ -22,6 +24,18 @@ test "only a winning set opens as a puzzle, and its link works in another browse
   expect friend.is_visible("A puzzle of 2 lids, with a different egg on each of 12 days.")
   tab.back()
   expect drawn_lids(tab, board, :dozen) == "AAAA-A.BB-ABBB"
+}
+
+// README.md has these steps, so change both or neither.
+test "the example in README.md goes from the first cut to a puzzle's link" {
+  tab = open_searched()
+  expect tab.has_text(css("#verdict-status"), "10 of 12 eggs can be left out.")
+  cut(tab, [at(2, 1), at(2, 0)])
+  wait(1s)
+  expect drawn_verdicts(tab, :dozen) == "oooo-oooo-oooo" and tab.is_visible("Always one egg over!")
+  for label in ["Play or print it", "Copy link"] { tab.click(label) }
+  expect tab.is_visible("Today's egg")
+  expect (tab.copied() else "").ends_with("/?lids=AABB-A.BB-CCCC&tray=dozen")
 }
 
 test "a link is refused if its lids miss an egg, are too small or can't be read" {
