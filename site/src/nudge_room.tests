@@ -1,0 +1,100 @@
+// The room that an offer takes on one tray never moves the board on another.
+import test_tabs { BrowserTab, css, wait }
+import ./grid { Cell }
+import ./helpers { at }
+import ./screen { ask, board, cut, drawn_cut, first_offer, open_sized, point, said, shows_nothing }
+import ./stored { store_cut }
+
+with test_tabs
+
+fn come_from_flat(width: Int, height: Int) -> BrowserTab {
+  tab = open_sized(width, height, false)
+  store_cut(tab, :flat, "AAAAAA-AAABBB-CC.BBB-CCCBBB-CCCCCB")
+  tab.click("Flat")
+  wait(1s)
+  ask(tab)
+  expect said(tab)[0] == "Nudge 1 of 56"
+  tab.click("Dozen")
+  wait(1s)
+  tab
+}
+
+fn get_first_offer(tab: BrowserTab) {
+  ask(tab)
+  expect said(tab) == first_offer
+}
+
+// Returns how far down the window the board then is.
+fn scroll_to_end(tab: BrowserTab) -> F64 {
+  tab.scroll_by(css("h1"), 0.0, 2000.0)
+  expect tab.bounding_box(css(".screen")).y < 0.0
+  board_top(tab)
+}
+
+fn board_top(tab: BrowserTab) -> F64 { tab.bounding_box(css(board)).y }
+
+// Makes a stroke on the Dozen, and waits for the search. The board has to stay at `top` throughout.
+fn expect_still_stroke(tab: BrowserTab, top: F64, cells: [Cell], outcome: Str) {
+  for i, cell in cells {
+    point(tab, board, cell)
+    if i == 0 { tab.pointer_down() }
+    expect board_top(tab) == top
+  }
+
+  tab.pointer_up()
+  expect board_top(tab) == top
+  expect shows_nothing(tab) and drawn_cut(tab, :dozen) == outcome
+  wait(1s)
+  expect board_top(tab) == top
+}
+
+fn expect_two_still_taps(tab: BrowserTab) {
+  top = scroll_to_end(tab)
+  expect_still_stroke(tab, top, [at(0, 0)], ".DBB-A.BB-ACCC")
+  expect_still_stroke(tab, top, [at(2, 3)], ".DBB-A.BB-ACC.")
+}
+
+test "after an offer on the Flat, taps that end one on the Dozen don't move the board" {
+  set_time_limit(2m)
+  (width, height) = each((1280, 800), (1024, 700))
+  tab = come_from_flat(width, height)
+  get_first_offer(tab)
+  expect_two_still_taps(tab)
+}
+
+test "after an offer on the Flat, a tap with no offer on the Dozen doesn't move the board" {
+  set_time_limit(2m)
+  tab = come_from_flat(1280, 800)
+  expect_still_stroke(tab, scroll_to_end(tab), [at(0, 0)], ".DBB-A.BB-ACCC")
+}
+
+test "after an offer on the Flat, a drag that wins the Dozen doesn't move the board" {
+  set_time_limit(2m)
+  tab = come_from_flat(1280, 800)
+  get_first_offer(tab)
+  expect_still_stroke(tab, scroll_to_end(tab), [at(2, 1), at(2, 0)], "AABB-A.BB-CCCC")
+  expect tab.is_visible("Always one egg over!")
+}
+
+test "after an offer on the Flat, a tap that follows No thanks or Do it doesn't move the board" {
+  set_time_limit(2m)
+  (label, answered, tapped) = each(
+    ("No thanks", "AABB-A.BB-ACCC", ".DBB-A.BB-ACCC"),
+    ("Do it", "AAAB-A.BB-ACCC", ".AAB-D.BB-DCCC"),
+  )
+  tab = come_from_flat(1280, 800)
+  get_first_offer(tab)
+  top = scroll_to_end(tab)
+  tab.click(label)
+  expect board_top(tab) == top and drawn_cut(tab, :dozen) == answered
+  wait(1s)
+  expect_still_stroke(tab, top, [at(0, 0)], tapped)
+}
+
+test "with no other tray opened, taps that end an offer don't move the board" {
+  set_time_limit(2m)
+  tab = open_sized(1280, 800, false)
+  wait(1s)
+  get_first_offer(tab)
+  expect_two_still_taps(tab)
+}
