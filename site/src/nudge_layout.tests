@@ -2,22 +2,13 @@
 import test_tabs { BrowserTab, css, wait }
 import ./helpers { at }
 import ./screen {
-  ask, board, first_cut, first_offer, flat_cut, load_cut, looking, open_searched, open_sized, point,
+  ask, board, first_offer, load_cut, looking, near_miss, open_searched, open_sized, point,
   said, shows_nothing,
 }
 import ./stored { store_cut }
 import ./tray { Tray }
 
 with test_tabs
-
-table near_miss(tray: Tray) -> Str {
-  :dozen   => first_cut
-  :fifteen => "AABCC-A.BCC-AABBC"
-  :square  => "AAAA-BBBB-CCCC-CCC."
-  :score   => "AAABB-AAABB-CC.BB-CCCCC"
-  :crate   => "AAABB-AAABB-CC.BB-CCDDD-CCDDD"
-  :flat    => flat_cut
-}
 
 // The Crate's board is the tallest, and this cut's first nudge has three sentences.
 fn open_crate(width: Int, height: Int, has_touch: Bool) -> BrowserTab {

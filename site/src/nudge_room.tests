@@ -2,8 +2,12 @@
 import test_tabs { BrowserTab, css, wait }
 import ./grid { Cell }
 import ./helpers { at }
-import ./screen { ask, board, cut, drawn_cut, first_offer, open_sized, point, said, shows_nothing }
+import ./screen {
+  ask, board, cut, drawn_cut, first_offer, load_cut, near_miss, open_sized, point, said,
+  shows_nothing,
+}
 import ./stored { store_cut }
+import ./tray { Tray }
 
 with test_tabs
 
@@ -97,4 +101,65 @@ test "with no other tray opened, taps that end an offer don't move the board" {
   wait(1s)
   get_first_offer(tab)
   expect_two_still_taps(tab)
+}
+
+// How far a nudge has got when its tray is left.
+type Stage = looking | offered | refused | taken
+
+fn nudge_until(tab: BrowserTab, stage: Stage) {
+  tab.click("Nudge me")
+  if stage != :looking { wait(1s) }
+  expect not shows_nothing(tab)
+  if stage == :refused { tab.click("No thanks") }
+  if stage == :taken { tab.click("Do it") }
+}
+
+// The board's top and the page's height. Two pages that are always as high as each other slide
+// alike, so this speaks for every way that they could be scrolled.
+fn layout(tab: BrowserTab) -> (F64, F64) { (board_top(tab), tab.bounding_box(css("html")).height) }
+
+// Gets an offer on the open tray, and ends it with a stroke. Returns the layout after each step.
+fn layouts_in_play(tab: BrowserTab, cells: [Cell]) -> List<(F64, F64)> {
+  tab.scroll_by(css("h1"), 0.0, 2000.0)
+  var layouts: List<(F64, F64)> = [layout(tab)]
+  ask(tab)
+  tab.scroll_by(css("h1"), 0.0, 2000.0)
+  layouts.push(layout(tab))
+  for i, cell in cells {
+    point(tab, board, cell)
+    if i == 0 { tab.pointer_down() }
+    layouts.push(layout(tab))
+  }
+
+  tab.pointer_up()
+  expect shows_nothing(tab)
+  layouts + [layout(tab)]
+}
+
+// Each window goes its own number of trays on, so between them they try every pair in both orders.
+test "a tray that's opened after a nudge on any other is laid out as on a fresh page" {
+  set_time_limit(2m)
+  (trays_on, width, height, has_touch) = each(
+    (1, 1280, 800, false),
+    (2, 1024, 600, false),
+    (3, 412, 1200, true),
+    (4, 320, 568, true),
+    (5, 667, 375, true),
+  )
+  i = each(0..Tray.all.size)
+  (earlier, opened) = (Tray.all[i], Tray.all[(i + trays_on) % Tray.all.size])
+  stroke: List<Cell> = if i % 2 == 0 { [at(0, 0)] } else { [at(0, 0), at(2, 0), at(2, 3)] }
+  tab = open_sized(width, height, has_touch)
+  tab.set_frame_rate(4)
+  load_cut(tab, opened, near_miss(opened))
+  fresh = layouts_in_play(tab, stroke)
+  tab.click("Undo")
+
+  store_cut(tab, earlier, near_miss(earlier))
+  tab.click(earlier.title)
+  wait(1s)
+  nudge_until(tab, Stage.all[(i + trays_on) % Stage.all.size])
+  tab.click(opened.title)
+  wait(1s)
+  expect layouts_in_play(tab, stroke) == fresh
 }

@@ -14,6 +14,16 @@ pub const first_cut = "AABB-A.BB-ACCC"
 // This frees only two eggs, and has many nudges.
 pub const flat_cut = "AABBBB-AAABBB-ACCBD.-CCCCDD-CCCDDD"
 
+// A cut for each tray that has a nudge.
+pub table near_miss(tray: Tray) -> Str {
+  :dozen   => first_cut
+  :fifteen => "AABCC-A.BCC-AABBC"
+  :square  => "AAAA-BBBB-CCCC-CCC."
+  :score   => "AAABB-AAABB-CC.BB-CCCCC"
+  :crate   => "AAABB-AAABB-CC.BB-CCDDD-CCDDD"
+  :flat    => flat_cut
+}
+
 fn number(text: Str) -> Int { text.trim().to_int() else panic("{text} isn't a number") }
 
 fn attribute(tab: BrowserTab, selector: Str, name: Str) -> Text {
