@@ -1,4 +1,4 @@
-// The room that an offer takes on one tray never moves the board on another.
+// The room that an offer took on another tray, or in a narrower window, never moves the board.
 import test_tabs { BrowserTab, css, wait }
 import ./grid { Cell }
 import ./helpers { at }
@@ -101,6 +101,19 @@ test "with no other tray opened, taps that end an offer don't move the board" {
   wait(1s)
   get_first_offer(tab)
   expect_two_still_taps(tab)
+}
+
+test "after an offer in a window that's then widened, a tap doesn't move the board" {
+  set_time_limit(2m)
+  tab = open_sized(each(800, 360), 800, false)
+  wait(1s)
+  get_first_offer(tab)
+  if each(false, true) { tab.click("No thanks") }
+  tab.resize(1280, 800)
+
+  // This is past the last panel, but leaves the board in sight, or the test's pointer would scroll.
+  tab.scroll_by(css("h1"), 0.0, 200.0)
+  expect_still_stroke(tab, board_top(tab), [at(0, 0)], ".DBB-A.BB-ACCC")
 }
 
 // How far a nudge has got when its tray is left.
