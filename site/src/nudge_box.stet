@@ -9,7 +9,8 @@ import ./words { egg_total, place_name }
 import ./workshop
 
 pub view NudgeBox() {
-  // The room outlasts an offer, or Undo and Clear would jump under the pointer.
+  // The room outlasts an offer, or Undo and Clear would jump under the pointer. Each tray that's
+  // opened has new panels, so it starts with none.
   live height = lasting_height("#nudge", nudging.is_showing)
 
   // A button that's disabled would drop the focus, as when Undo is pressed while it's there.

@@ -1,9 +1,8 @@
 // Where an offer goes in windows of many sizes, and that nothing moves as it comes and goes.
 import test_tabs { BrowserTab, css, wait }
-import ./helpers { at }
 import ./screen {
-  ask, board, first_offer, load_cut, looking, near_miss, open_searched, open_sized, point,
-  said, shows_nothing,
+  ask, board, first_offer, load_cut, looking, near_miss, open_searched, open_sized, said,
+  shows_nothing,
 }
 import ./stored { store_cut }
 import ./tray { Tray }
@@ -124,18 +123,22 @@ test "nothing slides as a choice ends an offer, and no offer pushes Clear under 
   expect shows_nothing(tab) and tab.bounding_boxes(still) == start
 }
 
-test "the screen's spare room outlasts a nudge that's made, and goes with the next stroke" {
+// Only a stroke holds the screen's height, so each part below the board has to hold its own.
+test "the page gets no shorter as a button ends an offer, or as the search that follows ends" {
   set_time_limit(2m)
-  tab = open_crate(360, 1000, false)
-  ask(tab)
-  screen = css(".screen")
-  with_offer = tab.bounding_box(screen).height
-  for label in ["Do it", "Dozen"] { tab.click(label) }
-  wait(1s)
-  point(tab, board, at(0, 0))
-  expect tab.bounding_box(screen).height == with_offer
-  tab.pointer_down()
-  expect tab.bounding_box(screen).height == with_offer
-  tab.pointer_up()
-  expect tab.bounding_box(screen).height < with_offer
+  tab = open_crate(each(320, 360, 1280), 1000, false)
+  page = css("html")
+
+  // The first press wins the Crate, so the others start with "Back to your best" on the page.
+  for label in ["Do it", "Do it", "Back to your best", "Redo", "Clear"] {
+    ask(tab)
+    with_offer = tab.bounding_box(page).height
+    tab.click(label)
+    expect shows_nothing(tab) and tab.bounding_box(page).height >= with_offer
+    wait(1s)
+    expect tab.is_visible("Play or print it") == (label != "Clear")
+    expect tab.bounding_box(page).height >= with_offer
+    tab.click("Undo")
+    wait(1s)
+  }
 }

@@ -117,7 +117,7 @@ test "after an offer in a window that's then widened, a tap doesn't move the boa
 }
 
 // How far a nudge has got when its tray is left.
-type Stage = looking | offered | refused | taken
+type Stage = looking | offered | refused | taken | cut_over
 
 fn nudge_until(tab: BrowserTab, stage: Stage) {
   tab.click("Nudge me")
@@ -125,6 +125,7 @@ fn nudge_until(tab: BrowserTab, stage: Stage) {
   expect not shows_nothing(tab)
   if stage == :refused { tab.click("No thanks") }
   if stage == :taken { tab.click("Do it") }
+  if stage == :cut_over { cut(tab, [at(0, 0)]) }
 }
 
 // The board's top and the page's height. Two pages that are always as high as each other slide

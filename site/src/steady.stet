@@ -23,7 +23,8 @@ pub helper frozen_height(selector: Str, is_frozen: Bool) {
   }
 }
 
-// Follows the element's height while `is_watched`, and then stays at that until it's released.
+// Follows the element's height while `is_watched`, and then stays at that for as long as its view
+// lasts. The room is never given back, since that would move things too.
 pub helper lasting_height(selector: Str, is_watched: Bool) {
   pub var pixels = 0.0
 
@@ -32,6 +33,4 @@ pub helper lasting_height(selector: Str, is_watched: Bool) {
 
     await page.watch_rect(selector, box => @pixels = box?.height else 0.0)
   }
-
-  pub fn release() { @pixels = 0.0 }
 }

@@ -6,7 +6,7 @@ import ./nudging
 import ./packing_panel { PackingPanel }
 import ./result_bar { ResultBar }
 import ./save_warning { SaveWarning }
-import ./steady { frozen_height, lasting_height }
+import ./steady { frozen_height }
 import ./tray_picker { TrayPicker }
 import ./verdict_panel { VerdictPanel }
 import ./workshop
@@ -20,7 +20,10 @@ const commands: List<Command<Shortcut>> = [
 
 pub view WorkshopScreen() {
   var listener = shortcuts.Listener()
-  live height = screen_height()
+
+  // A stroke changes the words below the board. If that shortened a page that's scrolled to its end,
+  // the board would slide under the finger.
+  live height = frozen_height(".screen", workshop.is_stroking)
 
   <main
     class="screen"
@@ -47,25 +50,6 @@ pub view WorkshopScreen() {
     <ResultBar key={workshop.tray}/>
     if workshop.has_save_failed { <SaveWarning/> }
   </main>
-}
-
-// If a page that's scrolled to its end got shorter, the board would slide. So the screen has a
-// least height whenever the words below the board may shrink.
-helper screen_height() {
-  // A stroke changes them as it goes.
-  live for_stroke = frozen_height(".screen", workshop.is_stroking)
-
-  // "Do it" changes them as its offer goes, so this has to outlast the offer.
-  live for_nudge = lasting_height(".screen", nudging.is_showing and not workshop.is_stroking)
-
-  pub live pixels = max(@for_stroke.pixels, @for_nudge.pixels)
-
-  // The next stroke freezes that room with the rest, and gives it all back when it's let go.
-  task hand_over_to_stroke {
-    run while workshop.is_stroking
-
-    @for_nudge.release()
-  }
 }
 
 view Panels() {
