@@ -66,6 +66,8 @@ lower case.
   the lid's letter shows through, and a drag or a tap on it goes to the lid.
 - A board stays under the finger for the whole of a drag. The puzzle's table does so whatever the
   message above it says, at font sizes up to 24 and on screens as narrow as 288 pixels.
+- Letting go of a tap or a drag never moves the board because of an offer on another tray, in any
+  size of window, however the page is scrolled. The page may shift at the moment that a tray is opened.
 - The hint button has the same place and size from one tap to the next, on every tray.
 - On a phone as narrow as 320 pixels, the page doesn't scroll sideways, and each picture, caption and
   button lies inside its own panel. That's promised at the usual text size only.
@@ -146,8 +148,9 @@ lower case.
 - **Where it goes.** The offer stands in for the cut's summary, under the board, or beside it on a
   sideways phone. "Keep" and "Nudge me" have the next line, above Undo, Redo and Clear. The board
   doesn't move as an offer comes or goes, and the offer's room stays after it has gone, so that
-  nothing slides. On a phone, the board and the offer fit on the screen together. That includes
-  sideways phones down to 568 × 320, where the eggs' middles are still at least 30 pixels apart.
+  nothing slides. A tray that's just been opened has no room for the last tray's offer. On a phone,
+  the board and the offer fit on the screen together. That includes sideways phones down to 568 × 320,
+  where the eggs' middles are still at least 30 pixels apart.
 - **The keys.** All of it works by the keys without losing the focus, and a screen reader reads the
   offer and the label of "Keep". "Nudge me" and "Do it" leave the focus on the offer's place, and
   "Stop" and "No thanks" give it back to "Nudge me". An answer never takes the focus from elsewhere.
@@ -307,6 +310,12 @@ No proof covers these, so they're known to hold only for the cases that the test
   covers a picture, in seven sizes of window or more. The table is also measured under each kind of
   message, at three font sizes and six widths. The hint button doesn't move on any tray in five sizes
   of window, even as a search ends.
+- **An offer's room.** A tray that's opened after a nudge on another is compared with the same tray on
+  a fresh page. The page's height and the board's place have to match when it's scrolled to its end,
+  with an offer, and at each step of a tap or a drag. Every pair of trays is tried in both orders,
+  each time in one of five sizes of window. The board is also seen to keep still for taps and a drag on
+  the Dozen after a nudge on the Flat, and for a tap after the window is widened. The page gets no
+  shorter when a button ends an offer, which is tried on the Crate at three widths.
 - **What the views show.** Page tests read values from the markup, such as the verdicts for the lids
   that are on the board now, each tray's own best, and the dates on the sheet.
 - **What's painted.** The scripts in site/test read Chromium's pixels for the eggs' colors and signs,
