@@ -21,8 +21,8 @@ const commands: List<Command<Shortcut>> = [
 pub view WorkshopScreen() {
   var listener = shortcuts.Listener()
 
-  // A stroke changes the words below the board. If that shortened a page that's scrolled to its end,
-  // the board would slide under the finger.
+  // A stroke changes the words below the board. If that shortened a page that's scrolled to its
+  // end, the board would slide under the finger.
   live height = frozen_height(".screen", workshop.is_stroking)
 
   <main
